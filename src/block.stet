@@ -1,0 +1,59 @@
+// The block of stone, as a grid of cells.
+
+// A place in the stone, measured from the middle of the egg. x runs along the egg, y downward and z
+// away from someone who looks at its side.
+pub data Cell { x: Int, y: Int, z: Int }
+
+pub type Material =
+  | rock  // around the egg
+  | shell
+  | silt  // the stone that has filled the egg
+  | hollow
+  | bone
+
+// How far the grid reaches from its middle cell.
+const half_length = 28
+const half_width = 20
+
+const length = 2 * half_length + 1
+const width = 2 * half_width + 1
+pub const cell_count = length * width * width
+
+pub type CellIndex = Int where 0 <= it < cell_count
+
+// Returns none for a cell outside the grid.
+pub fn Cell.index(self) -> CellIndex? {
+  if not (-half_length <= @x <= half_length) { return none }
+  if not (-half_width <= @y <= half_width and -half_width <= @z <= half_width) { return none }
+  ((@z + half_width) * width + @y + half_width) * length + @x + half_length
+}
+
+pub fn Cell.from_index(index: CellIndex) -> Cell {
+  claim result.index() == index
+
+  Cell {
+    x: index % length - half_length,
+    y: index / length % width - half_width,
+    z: index / length / width - half_width,
+  }
+}
+
+pub type Block { materials: List<Material> } where materials.size == cell_count
+
+pub fn Block.filled_by(material_of: fn(Cell) -> Material) -> Block {
+  Block { materials: List.filled_by(cell_count, index => material_of(Cell.from_index(index))) }
+}
+
+// Beyond the grid, the rock goes on forever.
+pub fn Block.at(self, cell: Cell) -> Material {
+  if cell.index() is some(index) { @materials[index] } else { :rock }
+}
+
+test "each cell keeps its own material, and the rest is rock" {
+  corner = Cell { x: 28, y: -20, z: 20 }
+  block = Block.filled_by(cell => if cell == corner { :bone } else { :silt })
+  expect block.at(corner) is :bone
+  expect block.at(Cell { ..corner, z: 19 }) is :silt
+  expect block.at(Cell { ..corner, x: 29 }) is :rock
+  expect block.at(Cell { x: Int.min_value(), y: 0, z: Int.max_value() }) is :rock
+}

@@ -49,10 +49,26 @@ pub fn Block.at(self, cell: Cell) -> Material {
   if cell.index() is some(index) { @materials[index] } else { :rock }
 }
 
+pub fn Block.cells_of(self, material: Material) -> List<Cell> {
+  require material is not :rock  // It has no end.
+  claim every cell: Cell { result.has(cell) == (@at(cell) == material) }
+
+  var cells = List<Cell>()
+  for index in 0..cell_count {
+    invariant every cell: Cell {
+      cells.has(cell) == (@at(cell) == material and cell.index() is some(at) and at < index)
+    }
+
+    if @materials[index] == material { cells.push(Cell.from_index(index)) }
+  }
+
+  cells
+}
+
 test "each cell keeps its own material, and the rest is rock" {
   corner = Cell { x: 28, y: -20, z: 20 }
   block = Block.filled_by(cell => if cell == corner { :bone } else { :silt })
-  expect block.at(corner) is :bone
+  expect block.at(corner) is :bone and block.cells_of(:bone) == [corner]
   expect block.at(Cell { ..corner, z: 19 }) is :silt
   expect block.at(Cell { ..corner, x: 29 }) is :rock
   expect block.at(Cell { x: Int.min_value(), y: 0, z: Int.max_value() }) is :rock

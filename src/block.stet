@@ -1,8 +1,33 @@
 // The block of stone, as a grid of cells.
+import vectors { Vec3, vec3 }
 
 // A place in the stone, measured from the middle of the egg. x runs along the egg, y downward and z
 // away from someone who looks at its side.
 pub data Cell { x: Int, y: Int, z: Int }
+
+pub fn Cell.position(self) -> Vec3<F64> { vec3(F64(@x), F64(@y), F64(@z)) }
+
+pub fn Cell.nearest(point: Vec3<F64>) -> Cell {
+  Cell { x: rounded(point.x), y: rounded(point.y), z: rounded(point.z) }
+}
+
+fn rounded(coordinate: F64) -> Int {
+  coordinate.round().to_int() else panic("a point isn't finite")
+}
+
+pub fn Cell.distance(self, other: Cell) -> F64 { (@position() - other.position()).length() }
+
+// This cell, and those that are at most `reach` from it along each axis.
+pub fn Cell.cube(self, reach: Int) -> List<Cell> {
+  var cells = List<Cell>()
+  for z in @z - reach..=@z + reach {
+    for y in @y - reach..=@y + reach {
+      for x in @x - reach..=@x + reach { cells.push(Cell { x, y, z }) }
+    }
+  }
+
+  cells
+}
 
 pub type Material =
   | rock  // around the egg
@@ -47,6 +72,11 @@ pub fn Block.filled_by(material_of: fn(Cell) -> Material) -> Block {
 // Beyond the grid, the rock goes on forever.
 pub fn Block.at(self, cell: Cell) -> Material {
   if cell.index() is some(index) { @materials[index] } else { :rock }
+}
+
+pub fn Block.set(edit self, cell: Cell, material: Material) {
+  index = cell.index() else panic("the cell is outside the grid")
+  @materials[index] = material
 }
 
 pub fn Block.cells_of(self, material: Material) -> List<Cell> {

@@ -1,13 +1,10 @@
 // The state of the interface.
-import ./block { Block }
-import ./egg
+import ./egg { Egg, EggNumber }
 import ./section { Section }
 
-pub data App { block: Frozen<Block>, section: Section }
+pub data App { egg: Frozen<Egg>, section: Section }
 
-pub fn App.new() -> App {
-  App {
-    block: Frozen.of(egg.empty_egg()),
-    section: Section { center: egg.middle, direction: :side },
-  }
+pub fn App.new(number: EggNumber) -> App {
+  egg = Egg.new(number)
+  App { section: Section { center: egg.fossil.start, direction: :side }, egg: Frozen.of(egg) }
 }

@@ -35,6 +35,7 @@ pub type Material =
   | silt  // the stone that has filled the egg
   | hollow
   | bone
+  | crystal  // a sealed hollow
 
 // How far the grid reaches from its middle cell.
 const half_length = 28

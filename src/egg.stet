@@ -1,5 +1,16 @@
 // Makes the fossil egg.
+import random { Rng }
+import ./anatomy { Species }
 import ./block { Block, Cell, Material }
+import ./bones { Bone }
+import ./caves { Softness }
+import ./fossil { Fossil }
+
+// The same number always makes the same egg.
+pub type EggNumber = u32
+
+// `roll` is the angle by which the skeleton has turned from upright, around the egg's long axis.
+pub data Egg { number: EggNumber, fossil: Fossil, species: Species, roll: F64, bones: List<Bone> }
 
 // The inside of the shell.
 const half_length = 26.0
@@ -7,7 +18,7 @@ const radius = 18.0
 
 const shell_thickness = 1.5
 
-pub const middle = Cell { x: 0, y: 0, z: 0 }
+const middle = Cell { x: 0, y: 0, z: 0 }
 
 // Whether a cell is within `margin` of the egg's inside. The egg narrows toward negative x.
 fn is_in_egg(cell: Cell, margin: F64) -> Bool {
@@ -27,14 +38,34 @@ fn layer_at(cell: Cell) -> Material {
 }
 
 // An egg that's filled with silt, except for a hollow where its yolk was.
-pub fn empty_egg() -> Block {
+fn empty_egg() -> Block {
   Block.filled_by(cell => {
     is_yolk = cell.x * cell.x + 2 * (cell.y * cell.y + cell.z * cell.z) <= 10
     if is_yolk { :hollow } else { layer_at(cell) }
   })
 }
 
-test "from the middle outward, there's a hollow, silt, shell and rock" {
-  egg = empty_egg()
-  expect [0, 10, 27, 28].map(x => egg.at(Cell { ..middle, x })) == [:hollow, :silt, :shell, :rock]
+pub fn Egg.new(number: EggNumber) -> Egg {
+  var rng = random.new(number)
+  loop {
+    if attempt(number, edit rng) is some(egg) { return egg }
+  }
+}
+
+// Returns none if the bones happen to fall so that one can't be reached.
+fn attempt(number: EggNumber, edit rng: Rng) -> Egg? {
+  species = Species.all[rng.below(Species.all.size)]
+
+  // The skeleton is always aslant, or one slice would show its whole spine.
+  roll = F64(90 * rng.below(4) + rng.between(20, 70)).to_radians()
+
+  var block = empty_egg()
+  laid = bones.lay_bones(edit block, anatomy.skeleton(species, edit rng), roll)
+  caves.erode(edit block, Softness.new(edit rng))
+
+  // A full score takes tags near both ends of each bone.
+  ends = laid.flat_map(bone => [bone.ends.0, bone.ends.1])
+  caves.dig_passages(edit block, middle, ends) catch caves.Enclosed(_) { return none }
+  caves.crystallize(edit block, middle)
+  Egg { number, fossil: try Fossil.of(block, middle), species, roll, bones: laid }
 }

@@ -7,10 +7,15 @@ import screen_io { ScreenIo }
 import terminal
 import extra/term_ui as ui
 import ./app { App }
+import ./egg { EggNumber }
 import ./view
 
 // Explores a fossil egg, one slice at a time.
-data Options is cli.Cli {}
+data Options {
+  egg: EggNumber?,  // play this egg, and not one at random
+}
+
+Options is cli.Cli { egg as "--egg NUMBER" }
 
 // How long the program has to finish after a signal such as SIGTERM.
 const time_to_stop = 5s
@@ -28,9 +33,12 @@ fn run_on_screen(edit app: App) -> ui.Ending {
   ending
 }
 
+// A short number is easy to pass on to a friend.
+fn random_egg_number() -> EggNumber { u32(Random.below(100_000)) }
+
 fn main() -> u8 {
-  _ = cli.read<Options>("one-slice") catch e { return cli.report(e) }
-  var app = App.new()
+  options = cli.read<Options>("one-slice") catch e { return cli.report(e) }
+  var app = App.new(options.egg else random_egg_number())
   ending = run_on_screen(edit app) catch e {
     return io.report(1, "one-slice: can't use the terminal: {e}")
   }

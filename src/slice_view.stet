@@ -20,6 +20,7 @@ fn cell_tile(block: Block, cell: Cell) -> Tile {
     :shell => ("▓▓", :rgb(110 + shade, 156 + shade, 150 + shade), :rgb(60, 96, 96))
     :silt => ("▒▒", :rgb(140 + shade, 98 + shade, 52), :rgb(84 + shade, 56 + shade, 32))
     :hollow => ("  ", :usual, :rgb(10, 8, 12))
+    :crystal => ("<>", :rgb(190, 150, 230), :rgb(70 + shade, 44 + shade, 100 + shade))
     :bone => ("██", :rgb(240 + shade, 230 + shade, 200 + shade), :rgb(240, 230, 200))
   }
 

@@ -12,8 +12,8 @@ table Shortcut | key: Char | direction: Direction {
 
 // This runs again after every key or timer, so the state changes only inside a handler.
 pub fn show(edit app: App) {
-  ui.label("Slice: {app.section.direction.name}")
-  ui.canvas((edit frame) => slice_view.draw(edit frame, app.block, app.section))
+  ui.label("Egg {app.egg.number}  Slice: {app.section.direction.name}")
+  ui.canvas((edit frame) => slice_view.draw(edit frame, app.egg.fossil.block, app.section))
   for shortcut in Shortcut.all {
     if ui.is_pressed(:char(shortcut.key), help: shortcut.name) {
       app.section.direction = shortcut.direction

@@ -1,0 +1,35 @@
+import ./regions { flood, neighbors }
+
+test "from the middle outward, there's a hollow, silt, shell and rock" {
+  egg = empty_egg()
+  expect [0, 10, 27, 28].map(x => egg.at(Cell { ..middle, x })) == [:hollow, :silt, :shell, :rock]
+}
+
+test "the same number makes the same egg, and the next number another" {
+  expect Egg.new(7).bones == Egg.new(7).bones
+  expect Egg.new(7).fossil.block.cells_of(:hollow) == Egg.new(7).fossil.block.cells_of(:hollow)
+  expect Egg.new(7).bones != Egg.new(8).bones
+}
+
+test "the first attempt makes an egg with whole bones, open at both ends" {
+  number = u32(each(0, 1, 2, 3, 4, 5, 6, 7, 8, 9, 10, 4_294_967_295))
+  var rng = random.new(number)
+  egg = attempt(number, edit rng) else panic("the first attempt failed")
+  block = egg.fossil.block
+  open = flood(block, :hollow, egg.fossil.start)
+  expect open.size == block.cells_of(:hollow).size
+  expect egg.bones.size == (match egg.species {
+    :hunter => 21
+    :horned => 22
+    :long_necked => 20
+  })
+
+  expect egg.bones.sum(bone => bone.cells.size) == block.cells_of(:bone).size
+  for bone in egg.bones {
+    expect bone.length() >= 3.0
+    for end in [bone.ends.0, bone.ends.1] {
+      expect Set.of(flood(block, :bone, end).keys()) == bone.cells
+      expect neighbors(end).any(beside => open.has(beside))
+    }
+  }
+}

@@ -1,10 +1,7 @@
 // The state of the interface.
 import ./egg { Egg, EggNumber }
-import ./section { Section }
+import ./game { Game }
 
-pub data App { egg: Frozen<Egg>, section: Section }
+pub data App { game: Game }
 
-pub fn App.new(number: EggNumber) -> App {
-  egg = Egg.new(number)
-  App { section: Section { center: egg.fossil.start, direction: :side }, egg: Frozen.of(egg) }
-}
+pub fn App.new(number: EggNumber) -> App { App { game: Game.new(Egg.new(number)) } }

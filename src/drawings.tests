@@ -1,5 +1,7 @@
 // Small blocks for tests, drawn as text.
 import ./block { Block, Cell }
+import ./egg { Egg }
+import ./fossil { Fossil }
 
 pub fn cell(x: Int, y: Int, z: Int = 0) -> Cell { Cell { x, y, z } }
 
@@ -11,4 +13,10 @@ pub fn block_of(layers: [Str]) -> Block {
     some('B') => :bone
     else => :silt
   })
+}
+
+// The probe starts in the first layer's top left corner.
+pub fn egg_of(layers: [Str]) -> Egg {
+  fossil = Fossil.of(block_of(layers), cell(0, 0)) else panic("the drawing isn't fit to play in")
+  Egg { number: 0, fossil, species: :hunter, roll: 0.0, bones: [] }
 }

@@ -10,6 +10,8 @@ pub table Direction | across: Axis | down: Axis {
   end               | :z           | :y
 }
 
+pub fn Direction.next(self) -> Direction { Direction.all[(Int(self) + 1) % Direction.all.size] }
+
 pub data Section { center: Cell, direction: Direction }
 
 // A place in a section, in cells from its center.

@@ -1,25 +1,66 @@
 // What the screen shows, and what each key does.
 import extra/term_ui as ui
+import extra/tui { Key, Style }
 import ./app { App }
+import ./game { Game, Heading }
 import ./section { Direction }
 import ./slice_view
 
-table Shortcut | key: Char | direction: Direction {
-  side         | '1'       | :side
-  top          | '2'       | :top
-  end          | '3'       | :end
-}
+const panel_columns = 26
+const accent = Style { color: :yellow, bold: true }
+const muted = Style { dim: true }
 
 // This runs again after every key or timer, so the state changes only inside a handler.
 pub fn show(edit app: App) {
-  ui.label("Egg {app.egg.number}  Slice: {app.section.direction.name}")
-  ui.canvas((edit frame) => slice_view.draw(edit frame, app.egg.fossil.block, app.section))
-  for shortcut in Shortcut.all {
-    if ui.is_pressed(:char(shortcut.key), help: shortcut.name) {
-      app.section.direction = shortcut.direction
+  ui.row(height: :fill, () => {
+    ui.canvas((edit frame) => slice_view.draw(edit frame, app.game))
+    ui.column(width: :fixed(panel_columns), padding: (1, 0), () => panel(app.game))
+  })
+
+  ui.label("arrows move  Tab swing  q quit", style: muted)
+
+  handle_moves(edit app.game)
+  if ui.is_pressed(:char('q')) { ui.quit() }
+}
+
+table keys_for(heading: Heading) -> [Key; 2] {
+  :left  => [:left, :char('a')]
+  :right => [:right, :char('d')]
+  :up    => [:up, :char('w')]
+  :down  => [:down, :char('s')]
+}
+
+table digit_for(direction: Direction) -> Char {
+  :side => '1'
+  :top  => '2'
+  :end  => '3'
+}
+
+fn handle_moves(edit game: Game) {
+  for heading in Heading.all {
+    for key in keys_for(heading) {
+      if ui.is_pressed(key) { game.step(heading) }
     }
   }
 
-  if ui.is_pressed(:char('q'), help: "quit") { ui.quit() }
-  ui.key_help()
+  for direction in Direction.all {
+    if ui.is_pressed(:char(digit_for(direction))) { game.swing_to(direction) }
+  }
+
+  if ui.is_pressed(:tab) { game.swing_to(game.direction.next()) }
+  if ui.is_pressed(:tab, mods: :shift) { game.swing_to(game.direction.next().next()) }
+}
+
+fn panel(game: Game) {
+  ui.label("ONE SLICE OF STONE", style: accent)
+  ui.label("Egg {game.egg.number}", style: muted)
+  ui.label("")
+  ui.row(
+    () => for direction in Direction.all {
+      style = Style { reverse: direction == game.direction, dim: direction != game.direction }
+      ui.label(" {digit_for(direction)} {direction.name} ", style: style)
+    }
+  )
+  ui.label("across {game.direction.across.name}, down {game.direction.down.name}", style: muted)
+  ui.label("x {game.probe.x}  y {game.probe.y}  z {game.probe.z}")
 }

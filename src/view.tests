@@ -1,15 +1,59 @@
 // A Session runs the view with no terminal.
+import extra/tui { Frame }
+import ./drawings { egg_of }
 
-// Returns the text on the screen after these keys are typed.
-fn screen_after(keys: Str) -> Text {
-  var app = App.new(1), session = ui.Session.new((80, 24))
+const right = "\x1b[C"
+const down = "\x1b[B"
+const shift_tab = "\x1b[Z"
+
+fn app_in(layers: [Str]) -> App { App { game: Game.new(egg_of(layers)) } }
+
+fn press(edit app: App, keys: Str, size: (Int, Int) = (80, 24)) -> Frame {
+  var session = ui.Session.new(size)
   session.send_keys(keys)
-  frame = session.render((edit provider) => with ui.View = edit provider { show(edit app) })
-  frame.text()
+  session.render((edit provider) => with ui.View = edit provider { show(edit app) })
 }
 
-test "the egg is long from the side, and round from the end" {
-  expect screen_after("").contains("Slice: side")
-  expect screen_after("3").contains("Slice: end")
-  expect screen_after("3").count("▓") > screen_after("").count("▓")
+test "the arrows and the letters move the probe, which leaves a trail" {
+  var app = app_in(["....B/###."])
+  screen = press(edit app, each("ddds", "{right}{right}{right}{down}")).text()
+  expect screen.contains("x 3  y 1  z 0") and screen.contains("▒· · · · ██▒")
+}
+
+test "one key swings the slice to either of the other directions" {
+  (keys, direction) = each(
+    ("\t", Direction.top),
+    (shift_tab, Direction.end),
+    ("\t\t\t", Direction.side),
+    ("2", Direction.top),
+    ("3", Direction.end),
+    ("31", Direction.side),
+  )
+  var app = app_in(["."])
+  screen = press(edit app, keys)
+  expect app.game.direction == direction
+  expect ui.highlighted_text(screen).contains(direction.name)
+}
+
+// The glyphs and the style of the cell that's this far from the probe, on a screen of 80 by 24.
+fn drawn_at(screen: Frame, cells_right: Int, cells_down: Int) -> List<(Char, Style)> {
+  row = screen.runs()[11 + cells_down]
+    .flat_map(run => run.text.char_list().map(char => (char, run.style)))
+  column = 2 * (13 + cells_right)
+  copy row[column..column + 2]
+}
+
+test "on the screen, each two slices agree along the line that they share" (keys: List<Heading>) {
+  var app = App.new(1)
+  for index, heading in keys {
+    app.game.step(heading)
+    if index % 3 == 0 { app.game.swing_to(app.game.direction.next()) }
+  }
+
+  (side, top, end) = (press(edit app, "1"), press(edit app, "2"), press(edit app, "3"))
+  for along in -11..=11 {
+    expect drawn_at(side, along, 0) == drawn_at(top, along, 0)
+    expect drawn_at(side, 0, along) == drawn_at(end, 0, along)
+    expect drawn_at(top, 0, along) == drawn_at(end, along, 0)
+  }
 }

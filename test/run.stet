@@ -29,9 +29,9 @@ fn main() {
   :started(child) = exec.start(program, options) else panic("it didn't start")
   terminal = Exec.stream(child, :input) else panic("it has no terminal")
   var screen = tui.Pane.new(80, 24, 0)
-  wait_for(terminal, edit screen, "Slice: side")
-  terminal.add("2".bytes)
-  wait_for(terminal, edit screen, "Slice: top")
+  wait_for(terminal, edit screen, "x 0  y 0  z 0")
+  terminal.add("2s".bytes)
+  wait_for(terminal, edit screen, "x 0  y 0  z 1")
   terminal.add("q".bytes)
 
   // Read to the end, since it can't end while the terminal's buffer is full.

@@ -3,6 +3,7 @@ import ./block { Cell, Material }
 import ./egg { Egg }
 import ./regions { share_face }
 import ./section { Direction, Offset, Section }
+import ./tags { Letter, Tags, first_unused, letter_count }
 
 // A way to face within the slice.
 pub table Heading | columns: Int | rows: Int {
@@ -19,9 +20,15 @@ pub type Game {
   pub readonly heading: Heading = :right,
   // The cells that the probe has been in.
   pub readonly trail: Set<Cell>,
+  pub readonly tags: Tags = Map(),
+  // What the next tag will say.
+  pub readonly letter: Letter = 0,
 }
   // The probe is never inside stone or bone.
   claim @egg.fossil.block.at(@probe) is :hollow
+
+  // Tags are always on bone.
+  claim every cell, _ in @tags { @egg.fossil.block.at(cell) is :bone }
 
 pub fn Game.new(take egg: Egg) -> Game {
   claim result.probe == egg.fossil.start
@@ -45,6 +52,7 @@ pub fn Game.step(edit self, heading: Heading) {
   claim @probe == if (old self).material_at(ahead) is :hollow { ahead } else { old @probe }
   claim @probe == old @probe or share_face(old @probe, @probe)
   claim (old self).section().contains(@probe) and @direction == old @direction
+  claim identical(@tags, old @tags)
 
   @heading = heading
   next = @cell_toward(heading)
@@ -59,3 +67,51 @@ pub fn Game.swing_to(edit self, direction: Direction) {
 
   @direction = direction
 }
+
+// The way to the bone that the probe faces, or else to another that it touches in this slice.
+fn Game.heading_to_bone(self) -> Heading? {
+  for heading in [@heading, :left, :right, :up, :down] {
+    if @material_at(@cell_toward(heading)) is :bone { return heading }
+  }
+
+  none
+}
+
+// The cell that a tag would go on.
+pub fn Game.target(self) -> Cell? {
+  claim if result is some(cell) {
+    @material_at(cell) is :bone and share_face(@probe, cell) and @section().contains(cell)
+  }
+
+  @cell_toward(try @heading_to_bone())
+}
+
+// Puts the current letter on the target, or takes it off if it's there already.
+pub fn Game.toggle_tag(edit self) {
+  spec target = (old self).target()
+  claim if target is some(cell) {
+    @tags.get(cell) == if (old @tags).get(cell) == @letter { none } else { some(@letter) }
+  }
+
+  claim every other: Cell {
+    if target != other { @tags.get(other) == (old @tags).get(other) }
+  }
+
+  claim @probe == old @probe and @letter == old @letter
+
+  @heading = @heading_to_bone() else return
+  cell = @cell_toward(@heading)
+  if @tags.get(cell) == @letter {
+    @tags.retain((tagged, _) => tagged != cell)
+  } else {
+    @tags[cell] = @letter
+  }
+}
+
+// Goes around from Z to A, or from A to Z.
+pub fn Game.shift_letter(edit self, places: Int) {
+  @letter = (@letter + places).floor_mod(letter_count)
+}
+
+// Does nothing if every letter is in use.
+pub fn Game.take_unused_letter(edit self) { @letter = first_unused(@tags) else @letter }

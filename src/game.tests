@@ -16,3 +16,46 @@ test "a dead end in one slice is a way onward in the other two" {
   game.step(heading)
   expect game.probe == cell(0, 0, 1)
 }
+
+test "a tag goes on, changes its letter and comes off" {
+  var game = Game.new(egg_of([".B"]))
+  game.toggle_tag()
+  expect game.tags == Map.of_pairs([(cell(1, 0), 0)])
+  game.take_unused_letter()
+  game.toggle_tag()
+  expect game.tags == Map.of_pairs([(cell(1, 0), 1)])
+  game.toggle_tag()
+  expect game.tags.is_empty()
+}
+
+test "the bone that the probe faces comes first, and otherwise it turns to one" {
+  var game = Game.new(egg_of([".B/B#"]))
+  game.step(:down)
+  expect game.target() == cell(0, 1)
+  game.step(:up)
+  game.toggle_tag()
+  expect game.tags.keys() == [cell(1, 0)] and game.heading is :right
+}
+
+test "a bone outside the slice can't be tagged until the slice swings" {
+  var game = Game.new(egg_of([".", "B"]))
+  game.toggle_tag()
+  expect game.tags.is_empty()
+  game.swing_to(:top)
+  expect game.target() == cell(0, 0, 1)
+}
+
+test "the letters go around, and the current one stays when all are in use" {
+  var game = Game.new(egg_of(["{".".repeat(26)}/{"B".repeat(26)}"]))
+  game.shift_letter(-1)
+  expect game.letter == 25
+  for _ in 0..26 {
+    game.take_unused_letter()
+    game.toggle_tag()
+    game.step(:right)
+  }
+
+  game.shift_letter(3)
+  game.take_unused_letter()
+  expect Set.of(game.tags.values()).size == 26 and game.letter == 2
+}

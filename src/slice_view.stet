@@ -2,11 +2,13 @@
 import extra/tui { Frame, Style }
 import ./block { Cell }
 import ./game { Game, Heading }
+import ./palette
 import ./section { Offset, Section }
+import ./tags { letter_char }
 
 // How one cell is drawn. It's two columns wide, so that it looks square. Each material has its own
 // glyphs, for terminals without color.
-data Tile { glyphs: Str, style: Style }
+data Tile { glyphs: Text, style: Style }
 
 const darkness: tui.Color = :rgb(10, 8, 12)
 
@@ -17,6 +19,10 @@ fn grain(cell: Cell) -> Int {
 }
 
 fn cell_tile(game: Game, cell: Cell) -> Tile {
+  if game.tags.get(cell) is some(letter) {
+    return Tile { glyphs: "{letter_char(letter)} ", style: palette.tag_style(letter) }
+  }
+
   shade = u8(4 * grain(cell))
   (glyphs, color, background): (Str, tui.Color, tui.Color) = match game.material_at(cell) {
     :rock => ("░░", :rgb(110, 114, 124), :rgb(40 + shade, 42 + shade, 48 + shade))

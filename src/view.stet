@@ -3,12 +3,12 @@ import extra/term_ui as ui
 import extra/tui { Key, Style }
 import ./app { App }
 import ./game { Game, Heading }
+import ./palette { accent, muted }
 import ./section { Direction }
 import ./slice_view
+import ./tags { cells_with, letter_char }
 
 const panel_columns = 26
-const accent = Style { color: :yellow, bold: true }
-const muted = Style { dim: true }
 
 // This runs again after every key or timer, so the state changes only inside a handler.
 pub fn show(edit app: App) {
@@ -17,9 +17,10 @@ pub fn show(edit app: App) {
     ui.column(width: :fixed(panel_columns), padding: (1, 0), () => panel(app.game))
   })
 
-  ui.label("arrows move  Tab swing  q quit", style: muted)
+  ui.label("arrows move  Tab swing  Space tag  n new letter  [ ] letters  q quit", style: muted)
 
   handle_moves(edit app.game)
+  handle_tagging(edit app.game)
   if ui.is_pressed(:char('q')) { ui.quit() }
 }
 
@@ -51,6 +52,13 @@ fn handle_moves(edit game: Game) {
   if ui.is_pressed(:tab, mods: :shift) { game.swing_to(game.direction.next().next()) }
 }
 
+fn handle_tagging(edit game: Game) {
+  if ui.is_pressed(:char(' ')) { game.toggle_tag() }
+  if ui.is_pressed(:char('n')) { game.take_unused_letter() }
+  if ui.is_pressed(:char('[')) { game.shift_letter(-1) }
+  if ui.is_pressed(:char(']')) { game.shift_letter(1) }
+}
+
 fn panel(game: Game) {
   ui.label("ONE SLICE OF STONE", style: accent)
   ui.label("Egg {game.egg.number}", style: muted)
@@ -63,4 +71,22 @@ fn panel(game: Game) {
   )
   ui.label("across {game.direction.across.name}, down {game.direction.down.name}", style: muted)
   ui.label("x {game.probe.x}  y {game.probe.y}  z {game.probe.z}")
+  ui.label("")
+  ui.row(gap: 1, () => {
+    ui.label("Letter")
+    ui.label(" {letter_char(game.letter)} ", style: palette.tag_style(game.letter))
+    ui.label(cells_with(game.tags, game.letter).size.with_noun("tag", "tags"))
+  })
+
+  ui.label(tagging_hint(game), style: accent)
+}
+
+// What Space would do.
+fn tagging_hint(game: Game) -> Text {
+  target = game.target() else return ""
+  match game.tags.get(target) {
+    none => "Space tags this bone"
+    some(letter) if letter == game.letter => "Space removes this tag"
+    some(letter) => "Space turns {letter_char(letter)} into {letter_char(game.letter)}"
+  }
 }

@@ -35,6 +35,15 @@ test "one key swings the slice to either of the other directions" {
   expect ui.highlighted_text(screen).contains(direction.name)
 }
 
+test "a tag shows on its cell, and the panel says what Space would do" {
+  var app = app_in([".B"])
+  expect press(edit app, "").text().contains("Space tags this bone")
+  tagged = press(edit app, " ").text()
+  expect tagged.contains("@>A ▒") and tagged.contains("1 tag") and tagged.contains("Space removes")
+  expect press(edit app, "n").text().contains("Space turns A into B")
+  expect press(edit app, "]][ 2").text().contains("@>C ▒")
+}
+
 // The glyphs and the style of the cell that's this far from the probe, on a screen of 80 by 24.
 fn drawn_at(screen: Frame, cells_right: Int, cells_down: Int) -> List<(Char, Style)> {
   row = screen.runs()[11 + cells_down]
@@ -47,6 +56,7 @@ test "on the screen, each two slices agree along the line that they share" (keys
   var app = App.new(1)
   for index, heading in keys {
     app.game.step(heading)
+    if index % 2 == 0 { app.game.toggle_tag() }
     if index % 3 == 0 { app.game.swing_to(app.game.direction.next()) }
   }
 

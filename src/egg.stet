@@ -13,12 +13,12 @@ pub type EggNumber = u32
 pub data Egg { number: EggNumber, fossil: Fossil, species: Species, roll: F64, bones: List<Bone> }
 
 // The inside of the shell.
-const half_length = 26.0
-const radius = 18.0
+pub const half_length = 26.0
+pub const radius = 18.0
 
 const shell_thickness = 1.5
 
-const middle = Cell { x: 0, y: 0, z: 0 }
+pub const middle = Cell { x: 0, y: 0, z: 0 }
 
 // Whether a cell is within `margin` of the egg's inside. The egg narrows toward negative x.
 fn is_in_egg(cell: Cell, margin: F64) -> Bool {

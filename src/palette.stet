@@ -4,6 +4,8 @@ import ./tags { Letter }
 
 pub const accent = Style { color: :yellow, bold: true }
 pub const muted = Style { dim: true }
+pub const probe = Style { color: :rgb(90, 255, 255), bold: true }
+pub const faint: Color = :numbered(242)
 
 // Each is bright enough for black text on it, and stands out against bone.
 const letter_colors: [u8; 13] = [203, 39, 76, 214, 171, 44, 184, 211, 105, 85, 166, 117, 142]

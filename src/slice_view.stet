@@ -66,6 +66,6 @@ pub fn draw(edit frame: Frame, game: Game) {
     }
   }
 
-  probe_style = Style { color: :rgb(90, 255, 255), background: darkness, bold: true }
+  probe_style = Style { ..palette.probe, background: darkness }
   frame.put(2 * middle_column, middle_row, probe_glyphs(game.heading), probe_style)
 }

@@ -22,3 +22,28 @@ pub fn first_unused(tags: Tags) -> Letter? {
 
   none
 }
+
+// A line of the rough skeleton. It stands for the belief that two tags are in the same bone.
+pub data Link { letter: Letter, from: Cell, to: Cell }
+
+// Joins each letter's tags by the shortest lines that connect them all (Prim's algorithm).
+pub fn links(tags: Tags) -> List<Link> {
+  var chosen = List<Link>()
+  for letter in 0..letter_count {
+    cells = cells_with(tags, letter)
+    first = cells.first() else continue
+
+    // The shortest link so far to each tag that isn't joined yet.
+    var offers = cells[1..].map(to => Link { letter, from: first, to })
+    while offers.find_min_by(offer => offer.from.distance(offer.to)) is some(shortest) {
+      link = offers.swap_remove(shortest)
+      for edit offer in offers {
+        if link.to.distance(offer.to) < offer.from.distance(offer.to) { offer.from = link.to }
+      }
+
+      chosen.push(link)
+    }
+  }
+
+  chosen
+}

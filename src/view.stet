@@ -5,10 +5,12 @@ import ./app { App }
 import ./game { Game, Heading }
 import ./palette { accent, muted }
 import ./section { Direction }
+import ./sketch_view
 import ./slice_view
 import ./tags { cells_with, letter_char }
 
 const panel_columns = 26
+const sketch_rows = 10
 
 // This runs again after every key or timer, so the state changes only inside a handler.
 pub fn show(edit app: App) {
@@ -79,6 +81,9 @@ fn panel(game: Game) {
   })
 
   ui.label(tagging_hint(game), style: accent)
+  ui.label("")
+  ui.label("Your skeleton", style: muted)
+  ui.canvas(height: :at_most(sketch_rows), (edit frame) => sketch_view.draw(edit frame, game))
 }
 
 // What Space would do.

@@ -44,6 +44,21 @@ test "a tag shows on its cell, and the panel says what Space would do" {
   expect press(edit app, "]][ 2").text().contains("@>C ▒")
 }
 
+fn characters_in(screen: Frame, color: tui.Color) -> Int {
+  screen.runs()
+    .sum(row => row.sum(run => if run.style.color == color { run.text.char_count() } else { 0 }))
+}
+
+test "two tags with the same letter make a line in the sketch" {
+  layers = ["{".".repeat(21)}/{"B".repeat(21)}"]
+  walk = "d".repeat(20)
+  var same = app_in(layers), different = app_in(layers)
+  expect characters_in(press(edit same, " {walk} 2"), palette.letter_color(0)) >= 7
+
+  // A tag alone is a small cross, and this one lies on a corner between characters.
+  expect characters_in(press(edit different, " {walk}n 2"), palette.letter_color(0)) == 3
+}
+
 // The glyphs and the style of the cell that's this far from the probe, on a screen of 80 by 24.
 fn drawn_at(screen: Frame, cells_right: Int, cells_down: Int) -> List<(Char, Style)> {
   row = screen.runs()[11 + cells_down]

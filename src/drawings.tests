@@ -1,7 +1,9 @@
 // Small blocks for tests, drawn as text.
 import ./block { Block, Cell }
+import ./bones { Bone, farthest_pair }
 import ./egg { Egg }
 import ./fossil { Fossil }
+import ./regions { flood }
 
 pub fn cell(x: Int, y: Int, z: Int = 0) -> Cell { Cell { x, y, z } }
 
@@ -18,5 +20,13 @@ pub fn block_of(layers: [Str]) -> Block {
 // The probe starts in the first layer's top left corner.
 pub fn egg_of(layers: [Str]) -> Egg {
   fossil = Fossil.of(block_of(layers), cell(0, 0)) else panic("the drawing isn't fit to play in")
-  Egg { number: 0, fossil, species: :hunter, roll: 0.0, bones: [] }
+  var found = List<Bone>()
+  for at in fossil.block.cells_of(:bone) {
+    if found.any(bone => bone.cells.has(at)) { continue }
+    cells = flood(fossil.block, :bone, at).keys()
+    ends = farthest_pair(cells) else panic("a bone has a cell")
+    found.push(Bone { name: "bone {found.size + 1}", cells: Set.of(cells), ends })
+  }
+
+  Egg { number: 0, fossil, species: :hunter, roll: 0.0, bones: found }
 }

@@ -1,0 +1,57 @@
+import ./drawings { cell, egg_of }
+
+// Two bones, each 8 long, with a crack between them.
+const cracked = "................../BBBBBBBBB#BBBBBBBBB"
+
+// `marks` has a letter at each tagged cell of the row of bone.
+fn verdict_for(marks: Str) -> Verdict {
+  var placed: Tags = Map()
+  for x, mark in marks.bytes {
+    if mark != ' ' { placed[cell(x, 1)] = mark - 'A' }
+  }
+
+  judge(egg_of([cracked]), placed)
+}
+
+fn percents(marks: Str) -> List<Int> { verdict_for(marks).findings.map(each => each.percent) }
+
+test "spots that join through another slice match, and spots that only meet at an edge don't" {
+  block = egg_of([".../B.B/#B#", "###/BBB"]).fossil.block
+  expect is_same_bone(block, cell(0, 1), cell(2, 1))
+  expect not is_same_bone(block, cell(0, 1), cell(1, 2))
+}
+
+test "a match across a crack is wrong, however short" {
+  expect verdict_for("A       A A").matches.map(each => each.is_correct) == [true, false]
+}
+
+test "a bone earns a quarter for one tag, and all for tags that span three quarters of it" {
+  expect percents("") == [0, 0] and verdict_for("").score() == 0
+  expect percents("A") == [25, 0]
+  expect percents("A  A") == [62, 0]
+  expect percents(" A     A  B    B") == [100, 87]
+  expect verdict_for(" A     A  B    B").score() == 93
+}
+
+test "different letters on one bone don't add up" {
+  expect percents("A       B") == [25, 0]
+  expect verdict_for("A B     B").findings[0].letter == 1
+}
+
+test "a letter that's on two bones earns half of each" {
+  expect percents("A       A A       A") == [50, 50]
+}
+
+test "tags at each bone's ends earn 100, but not if they all have one letter" {
+  egg = Egg.new(u32(each(0..4)))
+  var right: Tags = Map(), lazy: Tags = Map()
+  for letter, bone in egg.bones {
+    for end in [bone.ends.0, bone.ends.1] { right[end] = letter }
+    for at in bone.cells { lazy[at] = 0 }
+  }
+
+  expect judge(egg, right).score() == 100
+  expect judge(egg, right).matches.map(each => each.is_correct) == List.filled(egg.bones.size, true)
+  expect judge(egg, lazy).score() == 100 / egg.bones.size
+  expect judge(egg, lazy).matches.count(each => not each.is_correct) >= egg.bones.size - 1
+}

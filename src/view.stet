@@ -8,23 +8,75 @@ import ./section { Direction }
 import ./sketch_view
 import ./slice_view
 import ./tags { cells_with, letter_char }
+import ./verdict_view
 
 const panel_columns = 26
 const sketch_rows = 10
+const degrees_per_key = 10
 
 // This runs again after every key or timer, so the state changes only inside a handler.
 pub fn show(edit app: App) {
+  if app.screen is not :comparing(_, _) { exploration(app.game) }
+  match app.screen {
+    :exploring => handle_exploring(edit app)
+    :confirming_finish => {
+      if confirm(edit app, "Open the egg?", "This ends the search, and shows the real skeleton.") {
+        app.finish()
+      }
+    }
+    :confirming_quit => if confirm(edit app, "Quit?", "Your tags will be lost.") { ui.quit() }
+    :comparing(_, _) => comparison(edit app)
+  }
+}
+
+fn exploration(game: Game) {
   ui.row(height: :fill, () => {
-    ui.canvas((edit frame) => slice_view.draw(edit frame, app.game))
-    ui.column(width: :fixed(panel_columns), padding: (1, 0), () => panel(app.game))
+    ui.canvas((edit frame) => slice_view.draw(edit frame, game))
+    ui.column(width: :fixed(panel_columns), padding: (1, 0), () => panel(game))
   })
 
-  ui.label("arrows move  Tab swing  Space tag  n new letter  [ ] letters  q quit", style: muted)
+  ui.label("arrows move  Tab swing  Space tag  n new letter  Enter finish  q quit", style: muted)
+}
 
+fn handle_exploring(edit app: App) {
   handle_moves(edit app.game)
   handle_tagging(edit app.game)
+  if ui.is_pressed(:enter) { app.screen = :confirming_finish }
+  if ui.is_pressed(:char('q')) {
+    if app.game.tags.is_empty() { ui.quit() } else { app.screen = :confirming_quit }
+  }
+}
+
+// Returns true when the player says yes.
+fn confirm(edit app: App, question: Str, consequence: Str) -> Bool {
+  var is_confirmed = false
+  ui.dialog(question, question, width: :fixed(54), () => {
+    ui.text(consequence)
+    is_confirmed = ui.is_pressed(:char('y'), help: "yes")
+    if ui.is_pressed(:char('n'), help: "no") or ui.is_pressed(:escape) { app.screen = :exploring }
+    ui.key_help()
+  })
+
+  is_confirmed
+}
+
+fn comparison(edit app: App) {
+  if edit app.screen is :comparing(verdict, turn) {
+    verdict_view.show(app.game, verdict, turn)
+    for heading in Heading.all {
+      if is_steered(heading) {
+        turn.around = (turn.around - degrees_per_key * heading.columns).floor_mod(360)
+        turn.over = (turn.over + degrees_per_key * heading.rows).floor_mod(360)
+      }
+    }
+  }
+
+  ui.label("arrows turn the skeletons  n next egg  q quit", style: muted)
+  if ui.is_pressed(:char('n')) { app.start_next_egg() }
   if ui.is_pressed(:char('q')) { ui.quit() }
 }
+
+fn is_steered(heading: Heading) -> Bool { keys_for(heading).any(key => ui.is_pressed(key)) }
 
 table keys_for(heading: Heading) -> [Key; 2] {
   :left  => [:left, :char('a')]
@@ -41,9 +93,7 @@ table digit_for(direction: Direction) -> Char {
 
 fn handle_moves(edit game: Game) {
   for heading in Heading.all {
-    for key in keys_for(heading) {
-      if ui.is_pressed(key) { game.step(heading) }
-    }
+    if is_steered(heading) { game.step(heading) }
   }
 
   for direction in Direction.all {

@@ -82,3 +82,36 @@ test "on the screen, each two slices agree along the line that they share" (keys
     expect drawn_at(top, 0, along) == drawn_at(end, along, 0)
   }
 }
+
+test "finishing shows the score, each bone and each wrong match" {
+  var app = app_in([".....#/BBB#BB"])
+  screen = press(edit app, " dd dd \ry").text()
+  expect screen.contains("Egg 0 held a Tyrannosaurus. Score: 31 of 100")
+  expect screen.contains("Bones found: 2 of 2   Correct matches: 1   Wrong (×): 1")
+  expect screen.contains("A 50% bone 1        A 12% bone 2") and screen.count("×") == 2
+}
+
+test "the search goes on unless finishing is confirmed" {
+  var app = app_in([".B"])
+  expect press(edit app, " \r").text().contains("Open the egg?")
+  _ = press(edit app, "\r n")
+  expect app.screen is :exploring and app.game.tags.size == 1 and app.game.letter == 0
+}
+
+test "quitting asks first if there are tags to lose" {
+  (keys, has_quit) =
+    each(("q", true), (" q", false), (" qn", false), (" qy", true), (" \ryq", true))
+  var app = app_in([".B"]), session = ui.Session.new((80, 24))
+  session.send_keys(keys)
+  _ = session.render((edit provider) => with ui.View = edit provider { show(edit app) })
+  expect session.has_quit() == has_quit
+}
+
+test "once the egg is open, the skeletons turn, the tags are final and n starts the next egg" {
+  var app = App.new(4_294_967_295)
+  upright = press(edit app, "\ry").text()
+  expect app.game.egg.bones.all(bone => upright.contains(bone.name))
+  expect press(edit app, "ddd ").text() != upright and press(edit app, "aaa").text() == upright
+  expect app.game.probe == app.game.egg.fossil.start
+  expect press(edit app, "n").text().contains("Egg 0") and app.screen is :exploring
+}

@@ -1,0 +1,111 @@
+// Shows the player's skeleton beside the real one.
+import vectors { Vec3, vec3 }
+import extra/term_ui as ui
+import extra/tui { Color, Frame, Run, Style }
+import ./app { Turn }
+import ./block { Cell }
+import ./bones { rolled }
+import ./egg { Egg, half_length, radius }
+import ./game { Game }
+import ./palette { accent, muted }
+import ./plot { Plot }
+import ./tags { letter_char }
+import ./verdict { Finding, Verdict }
+
+const finding_columns = 20
+const wrong = Style { color: :red, bold: true }
+
+// Neighboring bones that have no tag differ in shade, so that they can be told apart.
+const untagged_shades: [u8; 3] = [253, 245, 249]
+
+pub fn show(game: Game, verdict: Verdict, turn: Turn) {
+  ui.label(
+    "Egg {game.egg.number} held a {game.egg.species.title}. Score: {verdict.score()} of 100",
+    style: accent,
+    align: :center,
+  )
+  ui.label(summary(verdict), align: :center)
+  ui.row(height: :fill, () => {
+    picture("Your skeleton", (edit frame) => draw_tags(edit frame, game, verdict, turn))
+    picture("The real one", (edit frame) => draw_bones(edit frame, game.egg.value, verdict, turn))
+  })
+
+  ui.with_size(height: :fit, (columns, _) => {
+    for row in verdict.findings.chunks(max(columns / finding_columns, 1)) {
+      ui.styled_text(row.flat_map(finding => finding_runs(finding)), wraps: false)
+    }
+  })
+}
+
+fn summary(verdict: Verdict) -> Text {
+  found = verdict.findings.count(finding => finding.letter is not none)
+  correct = verdict.matches.count(each => each.is_correct)
+  "Bones found: {found} of {verdict.findings.size}   Correct matches: {correct}   Wrong (×): {verdict.matches.size - correct}"
+}
+
+fn picture(title: Str, draw: fn(edit Frame)) {
+  ui.column(width: :fill, () => {
+    ui.label(title, style: muted, align: :center)
+    ui.canvas(draw)
+  })
+}
+
+fn finding_runs(finding: Finding) -> List<Run> {
+  details = "{"{finding.percent}%".pad_start(4)} {finding.name}".pad_end(finding_columns - 1)
+  letter = finding.letter else return [Run { text: " {details}", style: muted }]
+  [Run { text: "{letter_char(letter)}", style: palette.tag_style(letter) }, Run { text: details }]
+}
+
+// Where a cell is seen, once the dinosaur has been stood upright and then turned.
+fn viewed(cell: Cell, egg: Egg, turn: Turn) -> Vec3<F64> {
+  upright = rolled(cell.position(), -egg.roll)
+  angle = F64(turn.around).to_radians()
+  (sin, cos) = (angle.sin(), angle.cos())
+  turned = vec3(upright.x * cos + upright.z * sin, upright.y, upright.z * cos - upright.x * sin)
+  rolled(turned, F64(turn.over).to_radians())
+}
+
+// It has room for the egg however that's turned, and is as large as can be while it's level.
+fn plot_for(frame: Frame, turn: Turn) -> Plot {
+  upended = (F64(turn.around).to_radians().sin() * F64(turn.over).to_radians().sin()).abs()
+  Plot.new(frame, half_length, radius + (half_length - radius) * upended)
+}
+
+fn draw_tags(edit frame: Frame, game: Game, verdict: Verdict, turn: Turn) {
+  egg = game.egg.value
+  var plot = plot_for(frame, turn), mistakes = List<Vec3<F64>>()
+  for each in verdict.matches {
+    (from, to) = (viewed(each.link.from, egg, turn), viewed(each.link.to, egg, turn))
+    if each.is_correct {
+      plot.line(from, to, 0.5, palette.letter_color(each.link.letter))
+    } else {
+      plot.line(from, to, 0.0, palette.faint)
+      mistakes.push(from.mix(to, 0.5))
+    }
+  }
+
+  for cell, letter in game.tags {
+    plot.disc(viewed(cell, egg, turn), 0.7, palette.letter_color(letter))
+  }
+
+  plot.draw(edit frame)
+  for mistake in mistakes {
+    (column, row) = plot.character_at(mistake)
+    frame.put(column, row, "×", wrong)
+  }
+}
+
+// Each bone has the color of the letter that traced it.
+fn draw_bones(edit frame: Frame, egg: Egg, verdict: Verdict, turn: Turn) {
+  var plot = plot_for(frame, turn)
+  for index, bone in egg.bones {
+    color: Color = match verdict.findings[index].letter {
+      some(letter) => palette.letter_color(letter)
+      none => :numbered(untagged_shades[index % untagged_shades.size])
+    }
+
+    for cell in bone.cells { plot.disc(viewed(cell, egg, turn), 0.4, color) }
+  }
+
+  plot.draw(edit frame)
+}

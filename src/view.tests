@@ -1,6 +1,7 @@
 // A Session runs the view with no terminal.
 import extra/tui { Frame }
 import ./drawings { egg_of }
+import ./player { perfect_keys }
 
 const right = "\x1b[C"
 const down = "\x1b[B"
@@ -114,4 +115,11 @@ test "once the egg is open, the skeletons turn, the tags are final and n starts 
   expect press(edit app, "ddd ").text() != upright and press(edit app, "aaa").text() == upright
   expect app.game.probe == app.game.egg.fossil.start
   expect press(edit app, "n").text().contains("Egg 0") and app.screen is :exploring
+}
+
+test "a perfect score can be earned with the keys alone" {
+  var app = App.new(u32(each(0..6)))
+  keys = perfect_keys(app.game.egg.value)
+  screen = press(edit app, "{keys}\ry").text()
+  expect screen.contains("Score: 100 of 100") and screen.contains("Wrong (×): 0")
 }

@@ -1,7 +1,7 @@
 // A picture of things in the egg, drawn in braille dots: two across and four down to a character.
 // Its points are in cells from the middle, with x to the right, y downward and z away from the eye.
 import math { tau }
-import vectors { Vec3, vec3 }
+import vectors { Vec3, vec2, vec3 }
 import extra/tui { Color, Frame, Style }
 
 // A character has only one color, which is that of its nearest dot.
@@ -41,10 +41,11 @@ pub fn Plot.character_at(self, point: Vec3<F64>) -> (Int, Int) {
 // It's at least one dot, however small its radius.
 pub fn Plot.disc(edit self, center: Vec3<F64>, radius: F64, color: Color) {
   (middle_x, middle_y) = @dot_at(center)
-  reach = @in_dots(radius)
+  reach = @in_dots(radius) + 1
   for y in max(middle_y - reach, 0)..min(middle_y + reach + 1, 4 * @rows) {
     for x in max(middle_x - reach, 0)..min(middle_x + reach + 1, 2 * @columns) {
-      if (x - middle_x).pow(2) + (y - middle_y).pow(2) > reach * reach { continue }
+      dot = vec2(F64(x - @columns), F64(y - 2 * @rows)).scale(1.0 / @dots_per_cell)
+      if (x, y) != (middle_x, middle_y) and (dot - center.xy()).length() > radius { continue }
       edit patch = @patches[y / 4 * @columns + x / 2]
       patch.dots |= dot_bits[y % 4][x % 2]
       if center.z <= patch.depth { (patch.color, patch.depth) = (color, center.z) }

@@ -23,7 +23,7 @@ pub fn draw(edit frame: Frame, game: Game) {
   }
 
   for cell, letter in game.tags {
-    plot.disc(flattened(cell, game.direction), 0.7, palette.letter_color(letter))
+    plot.disc(flattened(cell, game.direction), 1.3, palette.letter_color(letter))
   }
 
   plot.draw(edit frame)

@@ -1,5 +1,6 @@
 // Draws the cross section.
-import extra/tui { Frame, Style }
+import splitmix
+import extra/tui { Color, Frame, Style }
 import ./block { Cell }
 import ./game { Game, Heading }
 import ./palette
@@ -10,12 +11,16 @@ import ./tags { letter_char }
 // glyphs, for terminals without color.
 data Tile { glyphs: Text, style: Style }
 
-const darkness: tui.Color = :rgb(10, 8, 12)
+const darkness: Color = :rgb(10, 8, 12)
 
-// A number from 0 to 3 that varies from cell to cell, so that stone is seen to slide past.
-fn grain(cell: Cell) -> Int {
-  mixed = (cell.x *% 73_856_093) ^ (cell.y *% 19_349_663) ^ (cell.z *% 83_492_791)
-  (mixed >> 9) & 3
+// On a terminal with 16 colors this becomes black, so stone never looks as solid as bone.
+const shadow: Color = :rgb(44, 38, 36)
+
+// A brightness that varies from cell to cell, so that stone is seen to slide past.
+fn grain(cell: Cell) -> u8 {
+  var hash: u64 = 0
+  for coordinate in [cell.x, cell.y, cell.z] { hash = splitmix.mix(hash +% u64.wrap(coordinate)) }
+  u8(hash % 16)
 }
 
 fn cell_tile(game: Game, cell: Cell) -> Tile {
@@ -23,14 +28,14 @@ fn cell_tile(game: Game, cell: Cell) -> Tile {
     return Tile { glyphs: "{letter_char(letter)} ", style: palette.tag_style(letter) }
   }
 
-  shade = u8(4 * grain(cell))
-  (glyphs, color, background): (Str, tui.Color, tui.Color) = match game.material_at(cell) {
-    :rock => ("░░", :rgb(110, 114, 124), :rgb(40 + shade, 42 + shade, 48 + shade))
-    :shell => ("▓▓", :rgb(110 + shade, 156 + shade, 150 + shade), :rgb(60, 96, 96))
-    :silt => ("▒▒", :rgb(140 + shade, 98 + shade, 52), :rgb(84 + shade, 56 + shade, 32))
+  shade = grain(cell)
+  (glyphs, color, background): (Str, Color, Color) = match game.material_at(cell) {
+    :rock => ("░░", :rgb(110 + 2 * shade, 114 + 2 * shade, 124 + 2 * shade), shadow)
+    :shell => ("▓▓", :rgb(96 + shade, 160 + shade, 156 + shade), shadow)
+    :silt => ("▒▒", :rgb(168 + 2 * shade, 116 + shade, 52), shadow)
     :hollow => (if game.trail.has(cell) { "· " } else { "  " }, :rgb(90, 150, 170), darkness)
-    :crystal => ("<>", :rgb(190, 150, 230), :rgb(70 + shade, 44 + shade, 100 + shade))
-    :bone => ("██", :rgb(240 + shade, 230 + shade, 200 + shade), :rgb(240, 230, 200))
+    :crystal => ("<>", :rgb(200 + shade, 140 + shade, 240), shadow)
+    :bone => ("██", :rgb(240 + shade, 236 + shade, 224 + shade), shadow)
   }
 
   Tile { glyphs, style: Style { color, background } }

@@ -85,7 +85,7 @@ fn draw_tags(edit frame: Frame, game: Game, verdict: Verdict, turn: Turn) {
   }
 
   for cell, letter in game.tags {
-    plot.disc(viewed(cell, egg, turn), 0.7, palette.letter_color(letter))
+    plot.disc(viewed(cell, egg, turn), 1.0, palette.letter_color(letter))
   }
 
   plot.draw(edit frame)
@@ -104,7 +104,7 @@ fn draw_bones(edit frame: Frame, egg: Egg, verdict: Verdict, turn: Turn) {
       none => :numbered(untagged_shades[index % untagged_shades.size])
     }
 
-    for cell in bone.cells { plot.disc(viewed(cell, egg, turn), 0.4, color) }
+    for cell in bone.cells { plot.disc(viewed(cell, egg, turn), 0.6, color) }
   }
 
   plot.draw(edit frame)

@@ -5,6 +5,7 @@ import ./block { Cell }
 import ./game { Game, Heading }
 import ./palette
 import ./section { Offset, Section }
+import ./swing { Pose }
 import ./tags { letter_char }
 
 // How one cell is drawn. It's two columns wide, so that it looks square. Each material has its own
@@ -60,13 +61,15 @@ table probe_glyphs(heading: Heading) -> Str {
 }
 
 // Fills the frame with the slice. The probe stays in the middle, so the slice turns around it.
-pub fn draw(edit frame: Frame, game: Game) {
+pub fn draw(edit frame: Frame, game: Game, pose: Pose) {
   (columns, rows) = (frame.columns / 2, frame.rows)
   (middle_column, middle_row) = (columns / 2, rows / 2)
+  section = Section { center: game.probe, direction: pose.direction }
+  limit = Offset { right: middle_column, down: middle_row }
   for row in 0..rows {
     for column in 0..columns {
-      offset = Offset { right: column - middle_column, down: row - middle_row }
-      tile = tile_at(game, game.section(), offset)
+      seen = Offset { right: column - middle_column, down: row - middle_row }
+      tile = tile_at(game, section, pose.source(seen, limit) else continue)
       frame.put(2 * column, row, tile.glyphs, tile.style)
     }
   }

@@ -13,10 +13,12 @@ import ./verdict_view
 const panel_columns = 26
 const sketch_rows = 10
 const degrees_per_key = 10
+const frame_time = 30ms
 
 // This runs again after every key or timer, so the state changes only inside a handler.
 pub fn show(edit app: App) {
-  if app.screen is not :comparing(_, _) { exploration(app.game) }
+  animate(edit app)
+  if app.screen is not :comparing(_, _) { exploration(app) }
   match app.screen {
     :exploring => handle_exploring(edit app)
     :confirming_finish => {
@@ -29,17 +31,17 @@ pub fn show(edit app: App) {
   }
 }
 
-fn exploration(game: Game) {
+fn exploration(app: App) {
   ui.row(height: :fill, () => {
-    ui.canvas((edit frame) => slice_view.draw(edit frame, game))
-    ui.column(width: :fixed(panel_columns), padding: (1, 0), () => panel(game))
+    ui.canvas((edit frame) => slice_view.draw(edit frame, app.game, app.pose(ui.elapsed())))
+    ui.column(width: :fixed(panel_columns), padding: (1, 0), () => panel(app.game))
   })
 
   ui.label("arrows move  Tab swing  Space tag  n new letter  Enter finish  q quit", style: muted)
 }
 
 fn handle_exploring(edit app: App) {
-  handle_moves(edit app.game)
+  handle_moves(edit app)
   handle_tagging(edit app.game)
   if ui.is_pressed(:enter) { app.screen = :confirming_finish }
   if ui.is_pressed(:char('q')) {
@@ -91,17 +93,25 @@ table digit_for(direction: Direction) -> Char {
   :end  => '3'
 }
 
-fn handle_moves(edit game: Game) {
+fn handle_moves(edit app: App) {
   for heading in Heading.all {
-    if is_steered(heading) { game.step(heading) }
+    if is_steered(heading) { app.step(heading) }
   }
 
   for direction in Direction.all {
-    if ui.is_pressed(:char(digit_for(direction))) { game.swing_to(direction) }
+    if ui.is_pressed(:char(digit_for(direction))) { app.swing_to(direction, ui.elapsed()) }
   }
 
-  if ui.is_pressed(:tab) { game.swing_to(game.direction.next()) }
-  if ui.is_pressed(:tab, mods: :shift) { game.swing_to(game.direction.next().next()) }
+  next = app.game.direction.next()
+  if ui.is_pressed(:tab) { app.swing_to(next, ui.elapsed()) }
+  if ui.is_pressed(:tab, mods: :shift) { app.swing_to(next.next(), ui.elapsed()) }
+}
+
+// The timer makes the view run again, and only while the slice is swinging.
+fn animate(edit app: App) {
+  if app.swing is some(swing) and ui.every("swing", frame_time) and swing.is_over(ui.elapsed()) {
+    app.swing = none
+  }
 }
 
 fn handle_tagging(edit game: Game) {

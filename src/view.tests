@@ -9,10 +9,17 @@ const shift_tab = "\x1b[Z"
 
 fn app_in(layers: [Str]) -> App { App { game: Game.new(egg_of(layers)) } }
 
+fn render(edit session: ui.Session, edit app: App) -> Frame {
+  session.render((edit provider) => with ui.View = edit provider { show(edit app) })
+}
+
+// Returns the screen once it has settled.
 fn press(edit app: App, keys: Str, size: (Int, Int) = (80, 24)) -> Frame {
   var session = ui.Session.new(size)
   session.send_keys(keys)
-  session.render((edit provider) => with ui.View = edit provider { show(edit app) })
+  _ = render(edit session, edit app)
+  session.advance(1s)
+  render(edit session, edit app)
 }
 
 test "the arrows and the letters move the probe, which leaves a trail" {
@@ -34,6 +41,17 @@ test "one key swings the slice to either of the other directions" {
   screen = press(edit app, keys)
   expect app.game.direction == direction
   expect ui.highlighted_text(screen).contains(direction.name)
+}
+
+test "a swing narrows the slice for a moment, unless the probe moves" {
+  var app = app_in(["."]), session = ui.Session.new((80, 24))
+  full = render(edit session, edit app).text().count("▒")
+  session.send_keys("3")
+  _ = render(edit session, edit app)
+  session.advance(80ms)
+  expect render(edit session, edit app).text().count("▒") < full * 6 / 10
+  if each(true, false) { session.send_keys("d") } else { session.advance(200ms) }
+  expect render(edit session, edit app).text().count("▒") == full and app.swing is none
 }
 
 test "a tag shows on its cell, and the panel says what Space would do" {
@@ -104,7 +122,7 @@ test "quitting asks first if there are tags to lose" {
     each(("q", true), (" q", false), (" qn", false), (" qy", true), (" \ryq", true))
   var app = app_in([".B"]), session = ui.Session.new((80, 24))
   session.send_keys(keys)
-  _ = session.render((edit provider) => with ui.View = edit provider { show(edit app) })
+  _ = render(edit session, edit app)
   expect session.has_quit() == has_quit
 }
 

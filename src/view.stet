@@ -2,6 +2,7 @@
 import extra/term_ui as ui
 import extra/tui { Key, Style }
 import ./app { App }
+import ./echo
 import ./game { Game, Heading }
 import ./palette { accent, muted }
 import ./section { Direction }
@@ -133,6 +134,7 @@ fn panel(game: Game) {
   )
   ui.label("across {game.direction.across.name}, down {game.direction.down.name}", style: muted)
   ui.label("x {game.probe.x}  y {game.probe.y}  z {game.probe.z}")
+  ui.label(echo_text(game))
   ui.label("")
   ui.row(gap: 1, () => {
     ui.label("Letter")
@@ -144,6 +146,14 @@ fn panel(game: Game) {
   ui.label("")
   ui.label("Your skeleton", style: muted)
   ui.canvas(height: :at_most(sketch_rows), (edit frame) => sketch_view.draw(edit frame, game))
+}
+
+fn echo_text(game: Game) -> Text {
+  match echo.steps_to_bone(game) {
+    none => "Echo: silent"
+    some(0) => "Echo: bone is touching"
+    some(steps) => "Echo: bone in {steps.with_noun("step", "steps")}"
+  }
 }
 
 // What Space would do.

@@ -54,6 +54,13 @@ test "a swing narrows the slice for a moment, unless the probe moves" {
   expect render(edit session, edit app).text().count("▒") == full and app.swing is none
 }
 
+test "the panel counts down the steps to bone" {
+  var app = app_in(["..B"])
+  expect press(edit app, "").text().contains("Echo: bone in 1 step")
+  expect press(edit app, "d").text().contains("Echo: bone is touching")
+  expect press(edit app, " ").text().contains("Echo: silent")
+}
+
 test "a tag shows on its cell, and the panel says what Space would do" {
   var app = app_in([".B"])
   expect press(edit app, "").text().contains("Space tags this bone")

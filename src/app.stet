@@ -8,7 +8,7 @@ import ./verdict { Verdict, judge }
 // How the two skeletons have been turned from upright, in degrees.
 pub data Turn { around: Int = 0, over: Int = 0 }
 
-pub type Screen = exploring | confirming_finish | confirming_quit | comparing(Verdict, Turn)
+pub type Screen = help | exploring | confirming_finish | confirming_quit | comparing(Verdict, Turn)
 
 pub data App { game: Game, screen: Screen = :exploring, swing: Swing? = none }
 

@@ -12,10 +12,10 @@ import ./view
 
 // Explores a fossil egg, one slice at a time.
 data Options {
-  egg: EggNumber?,  // play this egg, and not one at random
+  egg: EggNumber?,  // the number of the egg to play, in place of a random one
 }
 
-Options is cli.Cli { egg as "--egg NUMBER" }
+Options is cli.Cli { egg as "EGG" }
 
 // How long the program has to finish after a signal such as SIGTERM.
 const time_to_stop = 5s
@@ -38,7 +38,7 @@ fn random_egg_number() -> EggNumber { u32(Random.below(100_000)) }
 
 fn main() -> u8 {
   options = cli.read<Options>("one-slice") catch e { return cli.report(e) }
-  var app = App.new(options.egg else random_egg_number())
+  var app = App { ..App.new(options.egg else random_egg_number()), screen: :help }
   ending = run_on_screen(edit app) catch e {
     return io.report(1, "one-slice: can't use the terminal: {e}")
   }

@@ -13,7 +13,7 @@ with Env = FakeEnv.new(),
 test "q quits, and the terminal is put back" {
   // If the q were lost, the program would rightly keep running.
   run_as_written()
-  Stdin.after(1s, "2")
+  Stdin.after(1s, " ")
   Stdin.after(2s, "q")
   expect main() == 0 and Terminal.mode is :normal
   expect Stdout.out.contains("ONE SLICE OF STONE")
@@ -35,4 +35,18 @@ test "the terminal is put back after SIGTERM" {
 test "it says so if there's no terminal" {
   Terminal.attached = false
   expect main() == 1 and Log.lines.any(line => line.contains("can't use the terminal"))
+}
+
+test "a number chooses the egg, and the help comes first" {
+  run_as_written()
+  Env.arguments = ["4294967295"]
+  Stdin.after(1s, " ")
+  Stdin.after(2s, "q")
+  expect main() == 0
+  expect Stdout.out.contains("Press Space to explore") and Stdout.out.contains("Egg 4294967295")
+}
+
+test "an egg's number has to be in range" {
+  Env.arguments = [each("-1", "4294967296", "big")]
+  expect main() == 2
 }

@@ -4,6 +4,7 @@ import extra/tui { Key, Style }
 import ./app { App }
 import ./echo
 import ./game { Game, Heading }
+import ./help_view
 import ./palette { accent, muted }
 import ./section { Direction }
 import ./sketch_view
@@ -15,12 +16,14 @@ const panel_columns = 26
 const sketch_rows = 10
 const degrees_per_key = 10
 const frame_time = 30ms
+const closing_keys: [Key; 4] = [:char(' '), :enter, :escape, :char('?')]
 
 // This runs again after every key or timer, so the state changes only inside a handler.
 pub fn show(edit app: App) {
   animate(edit app)
   if app.screen is not :comparing(_, _) { exploration(app) }
   match app.screen {
+    :help => help(edit app)
     :exploring => handle_exploring(edit app)
     :confirming_finish => {
       if confirm(edit app, "Open the egg?", "This ends the search, and shows the real skeleton.") {
@@ -38,16 +41,32 @@ fn exploration(app: App) {
     ui.column(width: :fixed(panel_columns), padding: (1, 0), () => panel(app.game))
   })
 
-  ui.label("arrows move  Tab swing  Space tag  n new letter  Enter finish  q quit", style: muted)
+  ui.label(
+    "arrows move  Tab swing  Space tag  n new letter  Enter finish  ? help  q quit",
+    style: muted,
+  )
 }
 
 fn handle_exploring(edit app: App) {
   handle_moves(edit app)
   handle_tagging(edit app.game)
   if ui.is_pressed(:enter) { app.screen = :confirming_finish }
+  if ui.is_pressed(:char('?')) { app.screen = :help }
+  handle_quit(edit app)
+}
+
+fn handle_quit(edit app: App) {
   if ui.is_pressed(:char('q')) {
     if app.game.tags.is_empty() { ui.quit() } else { app.screen = :confirming_quit }
   }
+}
+
+fn help(edit app: App) {
+  ui.dialog("help", "One Slice of Stone", width: :fixed(72), gap: 1, () => {
+    help_view.show()
+    if closing_keys.any(key => ui.is_pressed(key)) { app.screen = :exploring }
+    handle_quit(edit app)
+  })
 }
 
 // Returns true when the player says yes.

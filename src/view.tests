@@ -148,3 +148,32 @@ test "a perfect score can be earned with the keys alone" {
   screen = press(edit app, "{keys}\ry").text()
   expect screen.contains("Score: 100 of 100") and screen.contains("Wrong (×): 0")
 }
+
+test "the help fits the screen, and the key that closes it doesn't tag" {
+  var app = app_in([".B"])
+  screen = press(edit app, "?").text()
+  expect screen.contains("Your probe") and screen.contains("Press Space to explore")
+  _ = press(edit app, " ")
+  expect app.screen is :exploring and app.game.tags.is_empty()
+}
+
+test "every screen can be drawn at any size" {
+  size = each((0, 0), (1, 1), (27, 3), (40, 12), (300, 90))
+  var app = app_in([".B/.B"])
+  for keys in [" s \t", "?", " q", "n\r", "y", "dddddddddsssssssss"] {
+    _ = press(edit app, keys, size)
+  }
+
+  expect app.screen is :comparing(_, _)
+}
+
+test "no run of keys panics" (choices: List<u8>, columns: u8, rows: u8) {
+  keys = "wasd123\t n[]?\ryq"
+  var app = app_in(["..B./.#B./....", ".BB./.###/.B.."])
+  var session = ui.Session.new((columns, rows % 64))
+  for choice in choices.first_items(60) {
+    session.send_keys("{Char(keys[choice % keys.size])}")
+    session.advance(40ms)
+    _ = render(edit session, edit app)
+  }
+}

@@ -1,0 +1,31 @@
+// The page that explains the game.
+import extra/term_ui as ui
+import ./palette { accent, muted }
+
+const story = [
+  "Your probe @> is in a fossil egg. You see one flat slice, in which bones are white spots and hollows are dark. At a dead end, swing the slice.",
+  "Follow each bone from slice to slice, and tag both of its ends with a letter of its own. Three bones have cracked, and each piece counts as a bone. The echo counts the steps to bone that has no tag nearby.",
+]
+
+const keys = [
+  ("arrows, w a s d", "move within the slice"),
+  ("Tab, Shift-Tab", "swing the slice one way or the other"),
+  ("1 2 3", "swing to the side, top or end view"),
+  ("Space", "tag the bone that you touch, or remove the tag"),
+  ("n", "take a new letter, for another bone"),
+  ("[ ]", "go back or forward through the letters"),
+  ("Enter", "open the egg, and compare the skeletons"),
+]
+
+pub fn show() {
+  for paragraph in story { ui.text(paragraph) }
+  ui.column(
+    () => for (key, action) in keys {
+      ui.row(() => {
+        ui.label(key, style: accent, width: :fixed(17))
+        ui.label(action)
+      })
+    }
+  )
+  ui.label("Press Space to explore, or q to quit.", style: muted)
+}

@@ -77,10 +77,15 @@ fn Game.heading_to_bone(self) -> Heading? {
   none
 }
 
+spec fn Game.touches_bone(self, cell: Cell) -> Bool {
+  @material_at(cell) is :bone and share_face(@probe, cell) and @section().contains(cell)
+}
+
 // The cell that a tag would go on.
 pub fn Game.target(self) -> Cell? {
-  claim if result is some(cell) {
-    @material_at(cell) is :bone and share_face(@probe, cell) and @section().contains(cell)
+  claim if result is some(cell) { @touches_bone(cell) }
+  claim every cell: Cell {
+    if @touches_bone(cell) { result is not none }
   }
 
   @cell_toward(try @heading_to_bone())

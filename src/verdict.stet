@@ -25,6 +25,8 @@ const full_span = 0.75
 const share_for_finding = 0.25
 
 pub fn judge(egg: Egg, tags: Tags) -> Verdict {
+  claim result.matches.map(each => each.link) == links(tags)
+
   // Two tags are a correct match if they lie in the same unbroken bone, and only then.
   claim every each in result.matches {
     each.is_correct == are_joined(egg.fossil.block, :bone, each.link.from, each.link.to)

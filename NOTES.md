@@ -14,3 +14,18 @@
    slice never moves it.
 5. My tags are always on bone, and tagging one cell never changes the tag on another.
 6. A perfect score can be earned in every egg, and putting one letter on everything doesn't earn it.
+
+## Other rules
+- Two bones never touch, even at a corner.
+- The passages reach both ends of every bone, and every hollow can be reached. A sealed one is crystal.
+- A bone's length is the straight line between the two of its cells that are farthest apart.
+- Space tags the bone that the probe faces. If it faces none, it turns to one that it touches in the
+  slice. A tag with another letter is replaced.
+- There are 26 letters. If all are in use, n keeps the current one.
+- Each letter's tags are linked by the shortest lines that join them all, and each link is one match.
+- If several letters are on one bone, only the best counts. Percentages are rounded down.
+- A tag quiets the echo for all bone within four cells, so that the echo doesn't give away which
+  spots belong together. A small bone may still be untagged when it's silent.
+- Opening the egg is final, so it asks first. Quitting with q asks if there are tags to lose, and
+  Ctrl-C never does. Nothing is saved.
+- An egg's number is from 0 to 4,294,967,295, and a random one is below 100,000.

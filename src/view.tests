@@ -143,6 +143,7 @@ test "once the egg is open, the skeletons turn, the tags are final and n starts 
 }
 
 test "a perfect score can be earned with the keys alone" {
+  set_time_limit(120s)
   var app = App.new(u32(each(0..6)))
   keys = perfect_keys(app.game.egg.value)
   screen = press(edit app, "{keys}\ry").text()

@@ -1,4 +1,5 @@
-// Small blocks for tests, drawn as text.
+// Small blocks for tests, drawn as text, and a way to read what the program draws.
+import extra/tui { Frame, Style }
 import ./block { Block, Cell }
 import ./bones { Bone, farthest_pair }
 import ./egg { Egg }
@@ -29,4 +30,13 @@ pub fn egg_of(layers: [Str]) -> Egg {
   }
 
   Egg { number: 0, fossil, species: :hunter, roll: 0.0, bones: found }
+}
+
+// Each row's characters, including the blanks at its end.
+pub fn characters_of(frame: Frame) -> List<List<(Char, Style)>> {
+  frame.runs().map(runs => {
+    var row = runs.flat_map(run => run.text.char_list().map(char => (char, run.style)))
+    row.grow_to(frame.columns, (' ', Style {}))
+    row
+  })
 }

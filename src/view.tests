@@ -1,6 +1,6 @@
 // A Session runs the view with no terminal.
 import extra/tui { Frame }
-import ./drawings { egg_of }
+import ./drawings { characters_of, egg_of }
 import ./player { perfect_keys }
 
 const right = "\x1b[C"
@@ -86,11 +86,13 @@ test "two tags with the same letter make a line in the sketch" {
 }
 
 // The glyphs and the style of the cell that's this far from the probe, on a screen of 80 by 24.
-fn drawn_at(screen: Frame, cells_right: Int, cells_down: Int) -> List<(Char, Style)> {
-  row = screen.runs()[11 + cells_down]
-    .flat_map(run => run.text.char_list().map(char => (char, run.style)))
+fn drawn_at(
+  screen: [List<(Char, Style)>],
+  cells_right: Int,
+  cells_down: Int,
+) -> List<(Char, Style)> {
   column = 2 * (13 + cells_right)
-  copy row[column..column + 2]
+  copy screen[11 + cells_down][column..column + 2]
 }
 
 test "on the screen, each two slices agree along the line that they share" (keys: List<Heading>) {
@@ -101,7 +103,9 @@ test "on the screen, each two slices agree along the line that they share" (keys
     if index % 3 == 0 { app.game.swing_to(app.game.direction.next()) }
   }
 
-  (side, top, end) = (press(edit app, "1"), press(edit app, "2"), press(edit app, "3"))
+  side = characters_of(press(edit app, "1"))
+  top = characters_of(press(edit app, "2"))
+  end = characters_of(press(edit app, "3"))
   for along in -11..=11 {
     expect drawn_at(side, along, 0) == drawn_at(top, along, 0)
     expect drawn_at(side, 0, along) == drawn_at(end, 0, along)

@@ -20,7 +20,7 @@
 - The passages reach both ends of every bone, and every hollow can be reached. A sealed one is crystal.
 - A bone's length is the straight line between the two of its cells that are farthest apart.
 - Space tags the bone that the probe faces. If it faces none, it turns to one that it touches in the
-  slice. A tag with another letter is replaced.
+  slice, trying left, right, up and then down. A tag with another letter is replaced.
 - There are 26 letters. If all are in use, n keeps the current one.
 - Each letter's tags are linked by the shortest lines that join them all, and each link is one match.
 - If several letters are on one bone, only the best counts. Percentages are rounded down.

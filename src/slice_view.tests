@@ -1,18 +1,9 @@
 import ./block { Material }
 import ./drawings { cell, characters_of }
 import ./egg { Egg }
+import ./model { legend }
 import ./section { Direction }
 import ./swing { at_rest }
-
-// From README.md.
-table legend(material: Material) -> Str {
-  :rock    => "░░"
-  :shell   => "▓▓"
-  :silt    => "▒▒"
-  :hollow  => "  "
-  :bone    => "██"
-  :crystal => "<>"
-}
 
 // Draws the slice, and reads back what it shows of each cell but the probe's. It works out for
 // itself which cell is where.

@@ -1,6 +1,8 @@
 // A Session runs the view with no terminal.
+import random
 import extra/tui { Frame }
 import ./drawings { characters_of, egg_of }
+import ./model { Model, Press }
 import ./player { perfect_keys }
 
 const right = "\x1b[C"
@@ -26,6 +28,17 @@ test "the arrows and the letters move the probe, which leaves a trail" {
   var app = app_in(["....B/###."])
   screen = press(edit app, each("ddds", "{right}{right}{right}{down}")).text()
   expect screen.contains("x 3  y 1  z 0") and screen.contains("▒· · · · ██▒")
+}
+
+test "each arrow moves the probe the way that it points" {
+  (key, place) = each(
+    (Press.left, "x 0  y 1"),
+    (Press.right, "x 2  y 1"),
+    (Press.up, "x 1  y 0"),
+    (Press.down, "x 1  y 2"),
+  )
+  var app = app_in([".../.../..."])
+  expect press(edit app, "ds{key.bytes}").text().contains(place)
 }
 
 test "one key swings the slice to either of the other directions" {
@@ -110,6 +123,33 @@ test "on the screen, each two slices agree along the line that they share" (keys
     expect drawn_at(side, along, 0) == drawn_at(top, along, 0)
     expect drawn_at(side, 0, along) == drawn_at(end, 0, along)
     expect drawn_at(top, 0, along) == drawn_at(end, along, 0)
+  }
+}
+
+test "each key does what a plain model says, in the game and on the screen" (seed: u32) {
+  // The hollow in the middle has bone on four sides.
+  var app = app_in(["..../...B/B..#", ".B../B.B./#B.#", "#..B/B.../##B#"])
+  var model = Model.new(app.game.egg.fossil.block, app.game.probe), rng = random.new(seed)
+  for _ in 0..60 {
+    key = Press.all[rng.below(Press.all.size)]
+    screen = press(edit app, key.bytes)
+    model.press(key)
+    expect app.game.probe == model.probe
+    expect Map.of_pairs(app.game.tags.map((cell, letter) => (cell, u8('A' + letter)))) == model.tags
+
+    characters = characters_of(screen)
+    for row in -3..=3 {
+      for column in -3..=3 {
+        drawn = drawn_at(characters, column, row)
+        expect "{drawn[0].0}{drawn[1].0}" == model.glyphs_at((column, row))
+      }
+    }
+
+    text = screen.text()
+    tag_count = model.tags.count((_, letter) => letter == model.letter)
+    expect text.contains("x {model.probe.x}  y {model.probe.y}  z {model.probe.z}")
+    expect text.contains("across {["x, down y", "x, down z", "z, down y"][model.view - 1]}")
+    expect text.contains("Letter  {Char(model.letter)}  {tag_count} tag")
   }
 }
 

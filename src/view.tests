@@ -1,7 +1,8 @@
 // A Session runs the view with no terminal.
 import random
 import extra/tui { Frame }
-import ./drawings { characters_of, egg_of }
+import ./app { Turn }
+import ./drawings { characters_of, dots_of, egg_of }
 import ./model { Model, Press }
 import ./player { perfect_keys }
 
@@ -159,6 +160,31 @@ test "finishing shows the score, each bone and each wrong match" {
   expect screen.contains("Egg 0 held a Tyrannosaurus. Score: 31 of 100")
   expect screen.contains("Bones found: 2 of 2   Correct matches: 1   Wrong (×): 1")
   expect screen.contains("A 50% bone 1        A 12% bone 2") and screen.count("×") == 2
+}
+
+test "with no tags, the player's half of the comparison is empty" {
+  var app = app_in([".B"])
+  screen = press(edit app, "\ry")
+  expect screen.text().contains("Bones found: 0 of 1   Correct matches: 0   Wrong (×): 0")
+  expect screen.text().lines()[2].words().list().join(" ") == "Your skeleton The real one"
+  expect not dots_of(screen).is_empty() and dots_of(screen).keys().all(((x, _)) => x > 0)
+}
+
+test "the summary tells correct matches from wrong ones" {
+  var app = app_in([".....#/BBB#BB"])
+  expect press(edit app, " d d dd \ry").text().contains("Correct matches: 2   Wrong (×): 1")
+}
+
+test "each arrow turns the near side of the skeletons the way that it points" {
+  (key, expected) = each(
+    (Press.left, Turn { around: 10 }),
+    (Press.right, Turn { around: 350 }),
+    (Press.up, Turn { over: 350 }),
+    (Press.down, Turn { over: 10 }),
+  )
+  var app = app_in([".B"])
+  _ = press(edit app, "\ry{key.bytes}")
+  expect app.screen is :comparing(_, turn) and turn == expected
 }
 
 test "the search goes on unless finishing is confirmed" {

@@ -15,7 +15,22 @@ fn rounded(coordinate: F64) -> Int {
   coordinate.round().to_int() else panic("a point isn't finite")
 }
 
-pub fn Cell.distance(self, other: Cell) -> F64 { (@position() - other.position()).length() }
+// The square of the straight line between two cells.
+pub spec fn squared_line(a: Cell, b: Cell) -> Int {
+  opaque
+
+  claim result >= 0
+
+  (a.x - b.x) * (a.x - b.x) + (a.y - b.y) * (a.y - b.y) + (a.z - b.z) * (a.z - b.z)
+}
+
+// The rules compare distances by their squares, which are exact.
+pub fn Cell.squared_distance(self, other: Cell) -> Int {
+  claim result == squared_line(self, other) and result == squared_line(other, self)
+
+  (x, y, z) = (@x - other.x, @y - other.y, @z - other.z)
+  x * x + y * y + z * z
+}
 
 // This cell, and those that are at most `reach` from it along each axis.
 pub fn Cell.cube(self, reach: Int) -> List<Cell> {

@@ -7,7 +7,7 @@ import ./regions { flood }
 // One unbroken bone. Its `ends` are the two of its cells that are farthest apart.
 pub data Bone { name: Text, cells: Set<Cell>, ends: (Cell, Cell) }
 
-pub fn Bone.length(self) -> F64 { @ends.0.distance(@ends.1) }
+pub fn Bone.squared_length(self) -> Int { @ends.0.squared_distance(@ends.1) }
 
 // Turns a point around the egg's long axis.
 pub fn rolled(point: Vec3<F64>, angle: F64) -> Vec3<F64> {
@@ -44,7 +44,7 @@ pub fn farthest_pair(cells: [Cell]) -> (Cell, Cell)? {
   var best = (first, first)
   for index, a in cells {
     for b in cells[..index] {
-      if a.distance(b) > best.0.distance(best.1) { best = (b, a) }
+      if a.squared_distance(b) > best.0.squared_distance(best.1) { best = (b, a) }
     }
   }
 

@@ -16,7 +16,7 @@ fn row(from: Int, to: Int) -> List<Cell> { List.filled_by(to - from + 1, i => ce
 test "a later bone leaves a gap, and loses the crumb that's cut off" {
   var block = block_of([])
   bones = lay_bones(edit block, [thin("first", [cell(3, 1, 1)]), thin("second", row(0, 9))], 0.0)
-  expect bones[1].cells == Set.of(row(5, 9)) and bones[1].length() == 4.0
+  expect bones[1].cells == Set.of(row(5, 9)) and bones[1].squared_length() == 4 * 4
   expect block.cells_of(:bone) == row(5, 9) + [cell(3, 1, 1)]
 }
 

@@ -5,7 +5,7 @@ import ./regions { flood, neighbors }
 
 // A tag quiets all bone within this many cells, and not just its own bone. Otherwise the echo would
 // give away which spots belong together.
-const quiet_radius = 4.0
+const quiet_radius = 4
 
 // The number of steps through the hollows, in any slices, until the probe touches such bone.
 pub fn steps_to_bone(game: Game) -> Size? {
@@ -18,5 +18,5 @@ pub fn steps_to_bone(game: Game) -> Size? {
 
 fn echoes(game: Game, cell: Cell) -> Bool {
   game.material_at(cell) is :bone
-    and game.tags.all((tagged, _) => tagged.distance(cell) > quiet_radius)
+    and game.tags.all((tagged, _) => tagged.squared_distance(cell) > quiet_radius * quiet_radius)
 }

@@ -26,7 +26,7 @@ test "the first attempt makes an egg with whole bones, open at both ends" {
 
   expect egg.bones.sum(bone => bone.cells.size) == block.cells_of(:bone).size
   for bone in egg.bones {
-    expect bone.length() >= 3.0
+    expect bone.squared_length() >= 3 * 3
     for end in [bone.ends.0, bone.ends.1] {
       expect Set.of(flood(block, :bone, end).keys()) == bone.cells
       expect neighbors(end).any(beside => open.has(beside))

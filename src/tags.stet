@@ -35,10 +35,12 @@ pub fn links(tags: Tags) -> List<Link> {
 
     // The shortest link so far to each tag that isn't joined yet.
     var offers = cells[1..].map(to => Link { letter, from: first, to })
-    while offers.find_min_by(offer => offer.from.distance(offer.to)) is some(shortest) {
+    while offers.find_min_by(offer => offer.from.squared_distance(offer.to)) is some(shortest) {
       link = offers.swap_remove(shortest)
       for edit offer in offers {
-        if link.to.distance(offer.to) < offer.from.distance(offer.to) { offer.from = link.to }
+        if link.to.squared_distance(offer.to) < offer.from.squared_distance(offer.to) {
+          offer.from = link.to
+        }
       }
 
       chosen.push(link)

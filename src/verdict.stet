@@ -19,10 +19,10 @@ pub data Finding { name: Text, letter: Letter?, percent: Int }
 pub data Verdict { matches: List<Match>, findings: List<Finding> }
 
 // The ends of a bone are hard to find exactly, so tags that span this much of it trace it in full.
-const full_span = 0.75
+const full_span_percent = 75
 
-// What a single tag earns, as a share of the bone.
-const share_for_finding = 0.25
+// What a single tag earns.
+const percent_for_finding = 25
 
 pub fn judge(egg: Egg, tags: Tags) -> Verdict {
   claim result.matches.map(each => each.link) == links(tags)
@@ -47,17 +47,20 @@ fn finding(bone: Bone, skeleton: [Bone], tags: Tags) -> Finding {
 
     // A letter that strays into other bones shares its credit with them.
     bone_count = skeleton.count(other => cells.any(cell => other.cells.has(cell)))
-    percent = traced_percent(from.distance(to), bone.length()) / bone_count
+    percent = traced_percent(from.squared_distance(to), bone.squared_length()) / bone_count
     if percent > best.percent { best = Finding { name: bone.name, letter, percent } }
   }
 
   best
 }
 
-fn traced_percent(span: F64, length: F64) -> Int {
-  if span >= full_span * length { return 100 }
-  share = share_for_finding + (1.0 - share_for_finding) * span / (full_span * length)
-  (100.0 * share).floor().to_int(0, 100) else panic("a share is between 0 and 1")
+// This takes one exact square root, at the end. With floats, a full span could round down to 99.
+fn traced_percent(squared_span: Int, squared_length: Int) -> Int {
+  span = 100 * 100 * squared_span
+  full_span = full_span_percent * full_span_percent * squared_length
+  if span >= full_span { return 100 }
+  rest = 100 - percent_for_finding
+  percent_for_finding + (rest * rest * span / full_span).isqrt()
 }
 
 // Every bone counts the same. It's rounded down, so that 100 takes them all.

@@ -33,6 +33,20 @@ test "a bone earns a quarter for one tag, and all for tags that span three quart
   expect verdict_for(" A     A  B    B").score() == 93
 }
 
+test "tags that span exactly three quarters of a slanting bone earn all of it" {
+  egg = egg_of(["....../BB..../#BB.../##BB../###BB./####B."])
+  expect judge(egg, Map.of_pairs([(cell(0, 1), 0), (cell(3, 4), 0)])).score() == 100
+}
+
+test "a share that's a whole percentage isn't rounded down to the one below" {
+  egg = egg_of([".........../BBBBBBBBBBB/#B########B{"/##########B".repeat(4)}"])
+  expect judge(egg, Map.of_pairs([(cell(3, 1), 0), (cell(1, 2), 0)])).score() == 45
+}
+
+test "a bone of one cell is traced by one tag" {
+  expect judge(egg_of([".B"]), Map.of_pairs([(cell(1, 0), 25)])).score() == 100
+}
+
 test "different letters on one bone don't add up" {
   expect percents("A       B") == [25, 0]
   expect verdict_for("A B     B").findings[0].letter == 1

@@ -21,3 +21,43 @@ test "the links join all of a letter's tags, and no others" (spots: List<(u8, u8
     expect joined == Set.of(cells)
   }
 }
+
+test "a tag that's near along one axis, but far along another, isn't linked first" {
+  (near, far) = each(
+    (cell(2, 4, 0), cell(0, 9, 0)),
+    (cell(0, 2, 4), cell(0, 0, 9)),
+    (cell(4, 0, 2), cell(9, 0, 0)),
+  )
+  expect links(Map.of_pairs([(cell(0, 0), 3), (far, 3), (near, 3)]))
+    == [Link { letter: 3, from: cell(0, 0), to: near }, Link { letter: 3, from: near, to: far }]
+}
+
+fn length_of(a: Cell, b: Cell) -> F64 { (a.position() - b.position()).length() }
+
+// Goes through every pair, nearest first, and keeps those that aren't joined yet (Kruskal's
+// algorithm). However ties are broken, the lengths come out the same.
+fn shortest_lengths(cells: [Cell]) -> List<F64> {
+  var groups = Map.of(cells, at => (at, at)), lengths = List<F64>()
+  pairs = cells.flat_map(a => cells.map(b => (a, b)))
+  for (a, b) in pairs.sorted_by(((a, b)) => length_of(a, b)) {
+    (kept, merged) = (groups[a], groups[b])
+    if kept == merged { continue }
+    lengths.push(length_of(a, b))
+    for at in cells {
+      if groups[at] == merged { groups[at] = kept }
+    }
+  }
+
+  lengths
+}
+
+// So few that ties are common.
+type Coordinate = Int where -4 <= it <= 4
+
+test "the links are as short as a plain search finds" (
+  spots: List<(Coordinate, Coordinate, Coordinate)>,
+) {
+  placed: Tags = Map.of(spots, ((x, y, z)) => (cell(x, y, z), 0))
+  lengths = links(placed).map(link => length_of(link.from, link.to))
+  expect lengths.sorted_by(length => length) == shortest_lengths(placed.keys())
+}

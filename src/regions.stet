@@ -1,6 +1,8 @@
 // Which cells are joined to each other. Both passages and bones are defined by this.
 import ./block { Block, Cell, Material }
 
+part proofs/regions
+
 pub spec fn share_face(a: Cell, b: Cell) -> Bool {
   (a.x - b.x).abs() + (a.y - b.y).abs() + (a.z - b.z).abs() == 1
 }
@@ -15,8 +17,27 @@ spec fn leads(block: Block, material: Material, from: Cell, to: Cell, steps: Int
     })
 }
 
+// Unlike an Int, this has no limit, so any two walks can be put end to end.
+spec data Steps { count: Int }
+
 pub spec fn are_joined(block: Block, material: Material, from: Cell, to: Cell) -> Bool {
-  any steps: Int { leads(block, material, from, to, steps) }
+  any steps: Steps { leads(block, material, from, to, steps.count) }
+}
+
+// Two cells that are joined are joined to the same cells.
+pub proof fn joined_alike(block: Block, material: Material, a: Cell, b: Cell, other: Cell) {
+  require are_joined(block, material, a, b)
+  claim block.at(a) == material and block.at(b) == material
+  claim are_joined(block, material, a, other) == are_joined(block, material, b, other)
+
+  prove every steps: Steps {
+    if leads(block, material, a, b, steps.count) { leads(block, material, b, a, steps.count) }
+  } by {
+    walks_reverse(block, material, a, b, steps.count)
+  }
+
+  joins_carry_on(block, material, a, b, other)
+  joins_carry_on(block, material, b, a, other)
 }
 
 pub fn neighbors(cell: Cell) -> [Cell; 6] {
@@ -106,10 +127,14 @@ pub fn flood(block: Block, material: Material, from: Cell) -> Map<Cell, Size> {
     done += 1
   }
 
-  prove every cell: Cell, steps: Int {
-    if leads(block, material, from, cell, steps) { region.has(cell) }
+  prove every cell: Cell, steps: Steps {
+    if leads(block, material, from, cell, steps.count) { region.has(cell) }
   } by {
-    walks_stay_inside(block, material, region, from, cell, steps)
+    walks_stay_inside(block, material, region, from, cell, steps.count)
+  }
+
+  prove every cell, count in region { are_joined(block, material, from, cell) } by {
+    walk_joins(block, material, from, cell, Steps { count })
   }
 
   region

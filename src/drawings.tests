@@ -26,12 +26,11 @@ pub fn egg_around(take block: Block) -> Egg {
   var found = List<Bone>()
   for at in fossil.block.cells_of(:bone) {
     if found.any(bone => bone.cells.has(at)) { continue }
-    cells = flood(fossil.block, :bone, at).keys()
-    ends = farthest_pair(cells) else panic("a bone has a cell")
-    found.push(Bone { name: "bone {found.size + 1}", cells: Set.of(cells), ends })
+    cells = Set.of(flood(fossil.block, :bone, at).keys())
+    found.push(Bone.of("bone {found.size + 1}", cells) else panic("a bone has a cell"))
   }
 
-  Egg { number: 0, fossil, species: :hunter, roll: 0.0, bones: found }
+  Egg.of(0, fossil, :hunter, 0.0, found) else panic("those are the drawing's bones")
 }
 
 // Each row's characters, including the blanks at its end.

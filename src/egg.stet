@@ -2,7 +2,7 @@
 import random { Rng }
 import ./anatomy { Species }
 import ./block { Block, Cell, Material }
-import ./bones { Bone }
+import ./bones { Bone, check_skeleton, is_skeleton_of }
 import ./caves { Softness }
 import ./fossil { Fossil }
 
@@ -10,7 +10,27 @@ import ./fossil { Fossil }
 pub type EggNumber = u32
 
 // `roll` is the angle by which the skeleton has turned from upright, around the egg's long axis.
-pub data Egg { number: EggNumber, fossil: Fossil, species: Species, roll: F64, bones: List<Bone> }
+pub type Egg {
+  pub number: EggNumber,
+  pub readonly fossil: Fossil,
+  pub species: Species,
+  pub roll: F64,
+  pub readonly bones: List<Bone>,
+}
+  // Matches are judged from the block and the score from the list, so the two have to agree.
+  claim is_skeleton_of(@fossil.block, @bones)
+
+// Returns none unless the listed bones are exactly the fossil's.
+pub fn Egg.of(
+  number: EggNumber,
+  take fossil: Fossil,
+  species: Species,
+  roll: F64,
+  take listed: List<Bone>,
+) -> Egg? {
+  if not check_skeleton(fossil.block, listed) { return none }
+  Egg { number, fossil, species, roll, bones: listed }
+}
 
 // The inside of the shell.
 pub const half_length = 26.0
@@ -67,5 +87,5 @@ fn attempt(number: EggNumber, edit rng: Rng) -> Egg? {
   ends = laid.flat_map(bone => [bone.ends.0, bone.ends.1])
   caves.dig_passages(edit block, middle, ends) catch caves.Enclosed(_) { return none }
   caves.crystallize(edit block, middle)
-  Egg { number, fossil: try Fossil.of(block, middle), species, roll, bones: laid }
+  Egg.of(number, try Fossil.of(block, middle), species, roll, laid)
 }

@@ -1,3 +1,4 @@
+import ./drawings { block_of, cell }
 import ./regions { flood, neighbors }
 
 test "from the middle outward, there's a hollow, silt, shell and rock" {
@@ -32,4 +33,26 @@ test "the first attempt makes an egg with whole bones, open at both ends" {
       expect neighbors(end).any(beside => open.has(beside))
     }
   }
+}
+
+// The block's bones are at 1 to 3 and at 5 to 6. Each word lists the places of one bone's cells.
+fn accepts_list(words: Str) -> Bool {
+  fossil = Fossil.of(block_of(["......./#BBB#BB"]), middle) else panic("both bones are in reach")
+  listed = words.words().map(word => {
+    Bone.of(word, Set.of(word.bytes.map(digit => cell(digit - '0', 1)))) else panic("it has a cell")
+  })
+
+  Egg.of(0, fossil, :hunter, 0.0, listed) is not none
+}
+
+test accepts_list {
+  "123 56"    => true
+  "65 213"    => true
+  "123"       => false  // One is left out.
+  "123 56 56" => false  // One is there twice.
+  "12356"     => false  // Two are listed as one.
+  "12 3 56"   => false  // One is listed as two.
+  "13 56"     => false  // A cell is missing.
+  "0123 56"   => false  // A cell is silt.
+  "123 56 0"  => false  // A whole bone is silt.
 }

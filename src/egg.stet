@@ -5,6 +5,8 @@ import ./block { Block, Cell, Material }
 import ./bones { Bone, check_skeleton, is_skeleton_of }
 import ./caves { Softness }
 import ./fossil { Fossil }
+import ./regions { are_joined, flood, neighbors, share_face }
+import ./tags { letter_count }
 
 // The same number always makes the same egg.
 pub type EggNumber = u32
@@ -30,6 +32,34 @@ pub fn Egg.of(
 ) -> Egg? {
   if not check_skeleton(fossil.block, listed) { return none }
   Egg { number, fossil, species, roll, bones: listed }
+}
+
+// The hollows lead from the start to somewhere that touches this very cell.
+pub spec fn Egg.is_in_reach(self, cell: Cell) -> Bool {
+  any hollow: Cell {
+    are_joined(@fossil.block, :hollow, @fossil.start, hollow) and share_face(hollow, cell)
+  }
+}
+
+// What a perfect score takes: a letter for each bone, and a passage to both of its ends. With only
+// one bone, putting one letter on everything would earn it too.
+pub spec fn Egg.is_fair(self) -> Bool {
+  2 <= @bones.size <= letter_count
+    and every bone in @bones { @is_in_reach(bone.ends.0) and @is_in_reach(bone.ends.1) }
+}
+
+fn Egg.check_fair(self) -> Bool {
+  claim result == @is_fair()
+
+  open = flood(@fossil.block, :hollow, @fossil.start)
+  2 <= @bones.size <= letter_count
+    and @bones.all(bone => touches(open, bone.ends.0) and touches(open, bone.ends.1))
+}
+
+fn touches(region: Map<Cell, Size>, cell: Cell) -> Bool {
+  claim result == any beside: Cell { region.has(beside) and share_face(beside, cell) }
+
+  neighbors(cell).any(beside => region.has(beside))
 }
 
 // The inside of the shell.
@@ -66,9 +96,11 @@ fn empty_egg() -> Block {
 }
 
 pub fn Egg.new(number: EggNumber) -> Egg {
+  claim result.is_fair()
+
   var rng = random.new(number)
   loop {
-    if attempt(number, edit rng) is some(egg) { return egg }
+    if attempt(number, edit rng) is some(egg) and egg.check_fair() { return egg }
   }
 }
 

@@ -1,4 +1,4 @@
-import ./drawings { block_of, cell }
+import ./drawings { block_of, cell, egg_of }
 import ./regions { flood, neighbors }
 
 test "from the middle outward, there's a hollow, silt, shell and rock" {
@@ -13,9 +13,15 @@ test "the same number makes the same egg, and the next number another" {
 }
 
 test "the first attempt makes an egg with whole bones, open at both ends" {
-  number = u32(each(0, 1, 2, 3, 4, 5, 6, 7, 8, 9, 10, 4_294_967_295))
+  expect_good_first_attempt(u32(each(0, 1, 2, 3, 4, 5, 6, 7, 8, 9, 10, 4_294_967_295)))
+}
+
+test "that's so for any number" (number: EggNumber) { expect_good_first_attempt(number) }
+
+fn expect_good_first_attempt(number: EggNumber) {
   var rng = random.new(number)
   egg = attempt(number, edit rng) else panic("the first attempt failed")
+  expect egg.check_fair()
   block = egg.fossil.block
   open = flood(block, :hollow, egg.fossil.start)
   expect open.size == block.cells_of(:hollow).size
@@ -31,6 +37,11 @@ test "the first attempt makes an egg with whole bones, open at both ends" {
     for end in [bone.ends.0, bone.ends.1] {
       expect Set.of(flood(block, :bone, end).keys()) == bone.cells
       expect neighbors(end).any(beside => open.has(beside))
+    }
+
+    // No other bone touches it, even at a corner.
+    for at in bone.cells {
+      expect at.cube(1).all(near => block.at(near) is not :bone or bone.cells.has(near))
     }
   }
 }
@@ -55,4 +66,17 @@ test accepts_list {
   "13 56"     => false  // A cell is missing.
   "0123 56"   => false  // A cell is silt.
   "123 56 0"  => false  // A whole bone is silt.
+}
+
+test "an egg isn't fair if either end of a bone is buried, or lies in a sealed hollow" {
+  expect egg_of(["...../B#BBB"]).check_fair()
+  expect not egg_of(["....#/B#BBB"]).check_fair()
+  expect not egg_of([".##../B#BBB", "....."]).check_fair()
+  expect not egg_of(["....#/B#BBB."]).check_fair()
+}
+
+test "a fair egg has at least two bones, and a letter for each" {
+  (count, is_fair) = each((0, false), (1, false), (2, true), (26, true), (27, false))
+  egg = egg_of(["{".".repeat(28)}/{"B#".repeat(count / 2)}", "B#".repeat(count - count / 2)])
+  expect egg.bones.size == count and egg.check_fair() == is_fair
 }

@@ -23,6 +23,8 @@ pub fn App.swing_to(edit self, direction: Direction, now: Duration) {
 
 // This cuts a swing short, so that the player sees the slice that the probe moves in.
 pub fn App.step(edit self, heading: Heading) {
+  claim every now: Duration { identical(@pose(now), at_rest(old @game.direction)) }
+
   @swing = none
   @game.step(heading)
 }

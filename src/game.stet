@@ -30,8 +30,12 @@ pub type Game {
   // Tags are always on bone.
   claim every cell, _ in @tags { @egg.fossil.block.at(cell) is :bone }
 
+  // Playing never changes the egg.
+  claim every method { identical(@egg, old @egg) }
+
 pub fn Game.new(take egg: Egg) -> Game {
-  claim result.probe == egg.fossil.start
+  claim result.probe == egg.fossil.start and result.tags.is_empty()
+  claim identical(result.egg.value, egg)
 
   start = egg.fossil.start
   Game { egg: Frozen.of(egg), probe: start, trail: Set.of([start]) }
@@ -46,13 +50,22 @@ fn Game.cell_toward(self, heading: Heading) -> Cell {
   @section().cell_at(Offset { right: heading.columns, down: heading.rows })
 }
 
+// One of the three slices leads across any face of the probe's cell. So the probe can follow every
+// passage, and face every cell of bone that a passage touches.
+pub proof fn every_face_can_be_faced(game: Game, cell: Cell) {
+  require share_face(game.probe, cell)
+  claim any direction: Direction, heading: Heading {
+    Game { ..game, direction }.cell_toward(heading) == cell
+  }
+}
+
 // Turns the probe, and moves it a cell if the way is open.
 pub fn Game.step(edit self, heading: Heading) {
   spec ahead = (old self).cell_toward(heading)
   claim @probe == if (old self).material_at(ahead) is :hollow { ahead } else { old @probe }
   claim @probe == old @probe or share_face(old @probe, @probe)
   claim (old self).section().contains(@probe) and @direction == old @direction
-  claim identical(@tags, old @tags)
+  claim identical(@tags, old @tags) and @letter == old @letter and @heading == heading
 
   @heading = heading
   next = @cell_toward(heading)
@@ -88,6 +101,8 @@ pub fn Game.target(self) -> Cell? {
     if @touches_bone(cell) { result is not none }
   }
 
+  claim if @material_at(@cell_toward(@heading)) is :bone { result == @cell_toward(@heading) }
+
   @cell_toward(try @heading_to_bone())
 }
 
@@ -102,7 +117,7 @@ pub fn Game.toggle_tag(edit self) {
     if target != other { @tags.get(other) == (old @tags).get(other) }
   }
 
-  claim @probe == old @probe and @letter == old @letter
+  claim @probe == old @probe and @direction == old @direction and @letter == old @letter
 
   @heading = @heading_to_bone() else return
   cell = @cell_toward(@heading)
@@ -115,8 +130,14 @@ pub fn Game.toggle_tag(edit self) {
 
 // Goes around from Z to A, or from A to Z.
 pub fn Game.shift_letter(edit self, places: Int) {
+  claim identical(self, Game { ..old self, letter: @letter })
+
   @letter = (@letter + places).floor_mod(letter_count)
 }
 
 // Does nothing if every letter is in use.
-pub fn Game.take_unused_letter(edit self) { @letter = first_unused(@tags) else @letter }
+pub fn Game.take_unused_letter(edit self) {
+  claim identical(self, Game { ..old self, letter: first_unused(@tags) else old @letter })
+
+  @letter = first_unused(@tags) else @letter
+}

@@ -5,7 +5,7 @@ import ./block { Cell }
 import ./game { Game, Heading }
 import ./palette
 import ./section { Offset, Section }
-import ./swing { Pose }
+import ./swing { Pose, at_rest }
 import ./tags { letter_char }
 
 // How one cell is drawn. It's two columns wide, so that it looks square. Each material has its own
@@ -60,8 +60,27 @@ table probe_glyphs(heading: Heading) -> Str {
   :down  => "@v"
 }
 
+// Whether this is the tile of the cell that's at `offset` from the probe, or the probe itself.
+spec fn belongs_at(game: Game, offset: Offset, glyphs: Str, style: Style) -> Bool {
+  tile = tile_at(game, Section { center: game.probe, direction: game.direction }, offset)
+  (glyphs == tile.glyphs and style == tile.style)
+    or (offset == Offset { right: 0, down: 0 } and glyphs == probe_glyphs(game.heading))
+}
+
 // Fills the frame with the slice. The probe stays in the middle, so the slice turns around it.
 pub fn draw(edit frame: Frame, game: Game, pose: Pose) {
+  claim before Frame.put(on, x, y, glyphs, style) {
+    if identical(pose, at_rest(game.direction)) {
+      x % 2 == 0
+        and belongs_at(
+          game,
+          Offset { right: x / 2 - on.columns / 4, down: y - on.rows / 2 },
+          glyphs,
+          style,
+        )
+    }
+  }
+
   (columns, rows) = (frame.columns / 2, frame.rows)
   (middle_column, middle_row) = (columns / 2, rows / 2)
   section = Section { center: game.probe, direction: pose.direction }

@@ -3,7 +3,6 @@ import ./drawings { cell, characters_of }
 import ./egg { Egg }
 import ./model { legend }
 import ./section { Direction }
-import ./swing { at_rest }
 
 // Draws the slice, and reads back what it shows of each cell but the probe's. It works out for
 // itself which cell is where.

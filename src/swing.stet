@@ -44,6 +44,10 @@ pub fn Pose.source(self, seen: Offset, limit: Offset) -> Offset? {
 }
 
 fn Pose.widened(self, distance: Int, limit: Int) -> Int? {
+  claim if @width == 1.0 and distance.abs() <= limit { result == distance }
+
+  // A slice at rest isn't left to the rounding of floats.
+  if @width == 1.0 and distance.abs() <= limit { return distance }
   (F64(distance) / @width).round().to_int(-limit, limit)
 }
 

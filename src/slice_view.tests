@@ -1,5 +1,5 @@
 import ./block { Material }
-import ./drawings { cell, characters_of }
+import ./drawings { cell, characters_of, egg_of }
 import ./egg { Egg }
 import ./model { legend }
 import ./section { Direction }
@@ -48,4 +48,18 @@ test "wherever a cell is on the screen, it's what's there, and looks the same in
   if size == (120, 42) {
     expect Set.of(first_seen.map((at, _) => game.material_at(at))) == Set.of(Material.all)
   }
+}
+
+test "bone is white, and each tag keeps its own letter's color" {
+  var game = Game.new(egg_of(["../BBB"]))
+  game.toggle_tag()
+  game.step(:right)
+  game.take_unused_letter()
+  game.toggle_tag()
+  shown = read_slice(game, (10, 5))
+  expect shown[cell(0, 1)] == Tile { glyphs: "A ", style: palette.tag_style(0) }
+  expect shown[cell(1, 1)] == Tile { glyphs: "B ", style: palette.tag_style(1) }
+  expect palette.tag_style(0) != palette.tag_style(1)
+  expect shown[cell(2, 1)].style.color is :rgb(red, green, blue)
+    and [red, green, blue].all(part => part >= 220)
 }

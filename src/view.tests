@@ -5,6 +5,7 @@ import ./app { Turn }
 import ./drawings { characters_of, dots_of, egg_of }
 import ./model { Model, Press }
 import ./player { perfect_keys }
+import ./swing
 
 const right = "\x1b[C"
 const down = "\x1b[B"
@@ -68,9 +69,17 @@ test "a swing narrows the slice for a moment, unless the probe moves" {
   expect render(edit session, edit app).text().count("▒") == full and app.swing is none
 }
 
+test "a swing goes from the slice that was left to the one that the probe now moves in" {
+  var app = app_in(["."])
+  app.swing_to(:top, 1s)
+  expect [0ms, 119ms, 121ms].map(after => app.pose(1s + after).direction) == [:side, :side, :top]
+  expect app.pose(1s + 240ms) == swing.at_rest(:top)
+}
+
 test "the panel counts down the steps to bone" {
-  var app = app_in(["..B"])
-  expect press(edit app, "").text().contains("Echo: bone in 1 step")
+  var app = app_in(["...B"])
+  expect press(edit app, "").text().contains("Echo: bone in 2 steps")
+  expect press(edit app, "d").text().contains("Echo: bone in 1 step")
   expect press(edit app, "d").text().contains("Echo: bone is touching")
   expect press(edit app, " ").text().contains("Echo: silent")
 }

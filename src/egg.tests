@@ -12,6 +12,18 @@ test "the same number makes the same egg, and the next number another" {
   expect Egg.new(7).bones != Egg.new(8).bones
 }
 
+// Players pass these numbers on, so a change to the generator that alters them should be meant.
+test "the first eggs are as they have always been" {
+  (number, species, bone_cells, hollow_cells) = each(
+    (0, Species.horned, 1284, 4135),
+    (1, Species.long_necked, 1171, 6157),
+    (2, Species.hunter, 1124, 4377),
+  )
+  egg = Egg.new(u32(number))
+  expect egg.species == species and egg.fossil.block.cells_of(:bone).size == bone_cells
+  expect egg.fossil.block.cells_of(:hollow).size == hollow_cells
+}
+
 test "the first attempt makes an egg with whole bones, open at both ends" {
   expect_good_first_attempt(u32(each(0, 1, 2, 3, 4, 5, 6, 7, 8, 9, 10, 4_294_967_295)))
 }

@@ -9,6 +9,7 @@ import ./swing
 
 const right = "\x1b[C"
 const down = "\x1b[B"
+const escape = "\x1b"
 const shift_tab = "\x1b[Z"
 
 fn app_in(layers: [Str]) -> App { App { game: Game.new(egg_of(layers)) } }
@@ -179,6 +180,12 @@ test "with no tags, the player's half of the comparison is empty" {
   expect not dots_of(screen).is_empty() and dots_of(screen).keys().all(((x, _)) => x > 0)
 }
 
+test "each bone is listed with the letter that traced it" {
+  var app = app_in(["...../B#B#B"])
+  screen = press(edit app, "] dddd] \ry").text()
+  expect screen.contains("B100% bone 1           0% bone 2        C100% bone 3")
+}
+
 test "the summary tells correct matches from wrong ones" {
   var app = app_in([".....#/BBB#BB"])
   expect press(edit app, " d d dd \ry").text().contains("Correct matches: 2   Wrong (×): 1")
@@ -199,7 +206,7 @@ test "each arrow turns the near side of the skeletons the way that it points" {
 test "the search goes on unless finishing is confirmed" {
   var app = app_in([".B"])
   expect press(edit app, " \r").text().contains("Open the egg?")
-  _ = press(edit app, "\r n")
+  _ = press(edit app, "\r {each("n", escape)}")
   expect app.screen is :exploring and app.game.tags.size == 1 and app.game.letter == 0
 }
 
@@ -221,6 +228,14 @@ test "once the egg is open, the skeletons turn, the tags are final and n starts 
   expect press(edit app, "n").text().contains("Egg 0") and app.screen is :exploring
 }
 
+test "the next egg has the next number, and starts afresh" {
+  var app = app_in(["..B"])
+  _ = press(edit app, "d] 2\ryn")
+  expect app.game.egg.number == 1 and app.game.egg.bones == App.new(1).game.egg.bones
+  expect app.game.tags.is_empty() and app.game.letter == 0 and app.game.trail.size == 1
+  expect press(edit app, "\ry").text().contains("Egg 1 held a Diplodocus. Score: 0 of 100")
+}
+
 test "a perfect score can be earned with the keys alone" {
   set_time_limit(120s)
   var app = App.new(u32(each(0..6)))
@@ -233,7 +248,7 @@ test "the help fits the screen, and the key that closes it doesn't tag" {
   var app = app_in([".B"])
   screen = press(edit app, "?").text()
   expect screen.contains("Your probe") and screen.contains("Press Space to explore")
-  _ = press(edit app, " ")
+  _ = press(edit app, each(" ", "\r", escape, "?"))
   expect app.screen is :exploring and app.game.tags.is_empty()
 }
 

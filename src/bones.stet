@@ -49,7 +49,6 @@ pub fn check_skeleton(block: Block, bones: [Bone]) -> Bool {
 
   var listed = Set<Cell>()
   for done, bone in bones {
-    invariant every i in 0..done { is_whole(block, bones[i]) }
     invariant are_apart(bones[..done])
     invariant every cell: Cell {
       listed.has(cell) == any i in 0..done { bones[i].cells.has(cell) }
@@ -116,7 +115,6 @@ pub fn farthest_pair(cells: [Cell]) -> (Cell, Cell)? {
   first = try cells.first()
   var best = (first, first)
   for index, a in cells {
-    invariant cells.has(best.0) and cells.has(best.1)
     invariant every i in 0..index {
       every j in 0..index {
         squared_line(cells[i], cells[j]) <= squared_line(best.0, best.1)
@@ -124,7 +122,6 @@ pub fn farthest_pair(cells: [Cell]) -> (Cell, Cell)? {
     }
 
     spec before = squared_line(best.0, best.1)
-    prove squared_line(a, a) == 0
     for done, b in cells[..index] {
       invariant cells.has(best.0) and cells.has(best.1) and before <= squared_line(best.0, best.1)
       invariant every j in 0..done {

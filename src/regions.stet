@@ -37,7 +37,7 @@ pub proof fn joined_alike(block: Block, material: Material, a: Cell, b: Cell, ot
   }
 
   joins_carry_on(block, material, a, b, other)
-  joins_carry_on(block, material, b, a, other)
+  joins_carry_on(block, material, b, a, other)  // This way starts with the walk backward.
 }
 
 pub fn neighbors(cell: Cell) -> [Cell; 6] {

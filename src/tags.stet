@@ -71,10 +71,6 @@ pub fn links(tags: Tags) -> List<Link> {
 
   var chosen = List<Link>()
   for letter in 0..letter_count {
-    invariant every link in chosen {
-      tags.get(link.from) == link.letter and tags.get(link.to) == link.letter
-    }
-
     invariant every a: Cell, b: Cell {
       if tags.get(a) is some(done) and done < letter and tags.get(b) == done {
         are_linked(chosen, a, b, squared_line(a, b))
@@ -113,13 +109,7 @@ fn shortest_links(cells: [Cell], letter: Letter) -> List<Link> {
   var offers = cells[1..].map(to => Link { letter, from: first, to })
   spec var joined: [Cell] = [first]
   spec var last = first
-  proof linked_to_itself(chosen, first)
   while offers.find_min_by(offer => offer.from.squared_distance(offer.to)) is some(shortest) {
-    invariant chosen.size + offers.size == cells.size - 1
-    invariant every link in chosen {
-      link.letter == letter and cells.has(link.from) and cells.has(link.to)
-    }
-
     invariant every link in offers {
       link.letter == letter and cells.has(link.from) and cells.has(link.to)
     }
@@ -129,19 +119,14 @@ fn shortest_links(cells: [Cell], letter: Letter) -> List<Link> {
     }
 
     invariant every offer in offers { is_best_offer(chosen, joined, last, offer) }
+
+    // Once every cell is joined, this is what's claimed.
     invariant are_all_linked(chosen, joined)
 
-    spec before = offers
     link = offers.swap_remove(shortest)
     spec rest = offers
-    prove every offer in before { offer == link or rest.has(offer) }
-    prove every offer in rest { before.has(offer) }
-    prove every offer in before {
-      squared_line(link.from, link.to) <= squared_line(offer.from, offer.to)
-    }
 
     for at, edit offer in offers {
-      invariant offers.size == rest.size
       invariant every i in 0..rest.size {
         offers[i] == if i < at { shortened(rest[i], link.to) } else { rest[i] }
       }
@@ -158,7 +143,6 @@ fn shortest_links(cells: [Cell], letter: Letter) -> List<Link> {
       joining_keeps_offer_best(chosen, joined, last, link, rest[i])
     }
 
-    prove every i in 0..rest.size { rest[i].to == offers[i].to }
     spec joined = joined + [link.to]
     spec last = link.to
     chosen.push(link)

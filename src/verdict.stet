@@ -182,7 +182,6 @@ pub proof fn tagging_the_ends_is_perfect(egg: Egg, tags: Tags) {
 
   prove every letter, bone in egg.bones { is_traced(bone, egg.bones, tags) } by {
     prove tags.get(bone.ends.0) == letter and tags.get(bone.ends.1) == letter
-    prove spans(letter, bone, tags) and not strays(letter, bone, egg.bones, tags)
   }
 }
 

@@ -66,7 +66,6 @@ proof fn walks_reverse(block: Block, material: Material, from: Cell, to: Cell, s
       }
     } by {
       walks_reverse(block, material, from, before, steps - 1)
-      prove leads(block, material, to, to, 0) and share_face(to, before)
       walks_add_up(block, material, to, before, from, 1, steps - 1, steps)
     }
   }
@@ -84,6 +83,5 @@ proof fn joins_carry_on(block: Block, material: Material, a: Cell, b: Cell, c: C
   } by {
     count = max(first.count, 0) + max(second.count, 0)
     walks_add_up(block, material, a, b, c, first.count, second.count, count)
-    walk_joins(block, material, a, c, Steps { count })
   }
 }

@@ -26,10 +26,6 @@ spec fn is_best_offer(chosen: [Link], joined: [Cell], last: Cell, offer: Link) -
   }
 }
 
-proof fn linked_to_itself(chosen: [Link], cell: Cell) {
-  claim every other: Cell { are_linked(chosen, cell, cell, squared_line(cell, other)) }
-}
-
 proof fn stay_linked(chosen: [Link], added: [Link]) {
   claim every a: Cell, b: Cell {
     if are_linked(chosen, a, b, squared_line(a, b)) or are_linked(added, a, b, squared_line(a, b)) {
@@ -51,13 +47,10 @@ proof fn joining_links_all(chosen: [Link], joined: [Cell], last: Cell, link: Lin
   require are_all_linked(chosen, joined), is_best_offer(chosen, joined, last, link)
   claim are_all_linked(chosen + [link], joined + [link.to])
 
-  stay_linked(chosen, [link])
-  linked_to_itself(chosen + [link], link.to)
   prove every cell in joined {
     are_linked(chosen + [link], cell, link.to, squared_line(cell, link.to))
       and are_linked(chosen + [link], link.to, cell, squared_line(link.to, cell))
   } by {
-    prove squared_line(cell, link.to) == squared_line(link.to, cell)
     linked_by_way_of(chosen, cell, last, link, squared_line(cell, link.to))
   }
 }
@@ -73,7 +66,6 @@ proof fn joining_keeps_offer_best(
   require squared_line(link.from, link.to) <= squared_line(offer.from, offer.to)
   claim is_best_offer(chosen + [link], joined + [link.to], link.to, shortened(offer, link.to))
 
-  linked_to_itself(chosen + [link], link.to)
   prove every cell in joined {
     are_linked(chosen + [link], cell, link.to, squared_line(cell, offer.to))
   } by {

@@ -30,29 +30,47 @@ one tag, rising to 100% when two tags with the same letter span three quarters o
 letter that's on several bones has its credit divided by their number. The score is the average.
 
 ## What's proved
-- Any two slices give a cell that they share the same glyphs and colors. Placing those on the screen
-  is only tested.
-- A match is judged correct exactly when a chain of bone cells, face to face, joins its two tags.
-  Choosing which tags to link, and showing the verdict, are only tested.
+These hold of every call that returns. Nothing proves that the game never panics or hangs.
+- Any two slices give a cell that they share the same glyphs and colors. A slice at rest draws
+  nothing but the probe in its middle, and cells in their own places around it. That it leaves none
+  out, which glyphs stand for what, and the swing's animation are only tested.
+- Each letter's tags are linked by the shortest lines that join them all, and to no other tags.
+- Every link is judged, and it's correct exactly when a chain of bone cells, face to face, joins its
+  two tags. Showing the verdict is only tested.
 - The probe is always in a hollow. A step takes it one cell within the slice, unless that cell isn't
-  a hollow, and a swing changes nothing but the slice's direction.
+  a hollow, and a swing changes nothing but the slice's direction. Some slice leads across each of
+  its cell's six faces, and playing never changes the egg. Which key does what is only tested.
 - Tags are always on bone. If the probe touches bone in the slice, tagging marks or clears one such
-  cell, and leaves every other tag alone.
+  cell, the one that it faces if that's bone, and leaves every other tag alone. Moving, swinging and
+  choosing a letter change no tag.
+- The score is 100 exactly when every bone has two tags that span three quarters of its length, with
+  a letter that's on no other bone. So in an egg that passes the checks below, a letter for each
+  bone at both of its ends earns 100, and one letter alone never does. The exact value of a lower
+  score is only tested.
 
 ## What's checked at run time
-A passage leads from the start to every bone. That's checked for each egg as it's made, and one that
-fails is made again. The check is proved never to accept an egg with a bone that can't be reached.
+Each egg is checked as it's made, and one that fails is made again. It's proved that an egg which
+passes has all of these, and that the generator hands out no other.
+- A passage leads from the start to every bone, and to both of its ends.
+- The list of bones that's scored has each of the block's unbroken bones once, and nothing else.
+- There are at least two bones, and no more than there are letters.
 
 ## What's only tested
-That the generator's eggs pass that check, the score, the echo, the pictures and the keys. One test
-plays six eggs to a score of 100 through the keys alone.
+- That the generator finds an egg that passes, with 20 to 22 bones that don't touch even at a corner,
+  and no hollow out of reach. That's tried on a dozen fixed numbers, and on generated ones.
+- The keys, against a plain model of the game and of the slice on the screen. One test plays six eggs
+  to a score of 100 through the keys alone. The proofs cover each step of such a game, but not the
+  whole run of keys.
+- The sketch and both skeletons in the comparison, dot by dot.
+- The echo, the panel, the dialogs and putting the terminal back.
 
 ## The code
 | In src/ | What it has |
 |-|-|
 | block, regions, section | The grid, which of its cells are joined, and slices through it |
-| anatomy, bones, caves, egg | Making an egg |
+| anatomy, bones, caves, egg | Making an egg, and checking its list of bones and their ends |
 | fossil | The check that every bone can be reached |
 | game, tags, echo, verdict | The rules of play, and the score |
 | app, view, swing, main | The state of the interface, the keys and the animation |
 | slice_view, sketch_view, verdict_view, help_view, plot, palette | Drawing |
+| proofs/ | Lemmas for regions and tags |

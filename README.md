@@ -31,9 +31,10 @@ letter that's on several bones has its credit divided by their number. The score
 
 ## What's proved
 These hold of every call that returns. Nothing proves that the game never panics or hangs.
-- Any two slices give a cell that they share the same glyphs and colors. A slice at rest draws
-  nothing but the probe in its middle, and cells in their own places around it. That it leaves none
-  out, which glyphs stand for what, and the swing's animation are only tested.
+- Any two slices give a cell that they share the same glyphs and colors, however you swing or move
+  in between, unless you change its tag or visit it. A slice at rest puts each cell that it draws in
+  its own place, and the probe only in the middle. That it draws all of those and nothing else, which
+  glyphs stand for what, and the swing's animation are only tested.
 - Each letter's tags are linked by the shortest lines that join them all, and to no other tags.
 - Every link is judged, and it's correct exactly when a chain of bone cells, face to face, joins its
   two tags. Showing the verdict is only tested.

@@ -46,10 +46,12 @@ fn tile_at(game: Game, section: Section, offset: Offset) -> Tile {
   cell_tile(game, section.cell_at(offset))
 }
 
-// Any two slices draw a cell that they share in the same way, and as what's really there.
-pub proof fn slices_agree(game: Game, a: Section, b: Section, cell: Cell) {
-  require a.contains(cell), b.contains(cell)
-  claim tile_at(game, a, a.offset_of(cell)) == tile_at(game, b, b.offset_of(cell))
+// Any two slices give a cell that they share the same tile, which is that cell's own. The player
+// sees one slice at a time, so the second belongs to a `later` game, which may have swung or moved.
+pub proof fn slices_agree(game: Game, later: Game, a: Section, b: Section, cell: Cell) {
+  require a.contains(cell), b.contains(cell), identical(later.egg, game.egg)
+  require later.tags.get(cell) == game.tags.get(cell), later.trail.has(cell) == game.trail.has(cell)
+  claim tile_at(game, a, a.offset_of(cell)) == tile_at(later, b, b.offset_of(cell))
   claim tile_at(game, a, a.offset_of(cell)) == cell_tile(game, cell)
 }
 

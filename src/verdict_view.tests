@@ -112,3 +112,9 @@ test "the player's skeleton has a thick line for a match, a cross on a wrong one
     for x in from..=to { expect dots.get((sign * x, 4)) == color }
   }
 }
+
+test "a pale bone isn't drawn on the terminal's own background, which may be white" {
+  drawn = characters_of(real_skeleton(egg_of([".B"]), Map(), Turn {}))
+    .flat_map(row => row.filter(((char, _)) => char != ' '))
+  expect not drawn.is_empty() and drawn.all(((_, style)) => style.background is not :usual)
+}

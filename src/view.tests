@@ -252,6 +252,22 @@ test "the help fits the screen, and the key that closes it doesn't tag" {
   expect app.screen is :exploring and app.game.tags.is_empty()
 }
 
+// The terminal's theme chooses the others.
+fn is_fixed(color: tui.Color) -> Bool { color is :rgb(_, _, _) | :numbered(16..=255) }
+
+test "on every screen, the theme chooses both a character's color and its background, or neither" {
+  // This makes a correct match and a wrong one, and leaves a bone untagged.
+  var app = app_in(["................/BBBBBBB#BBB####B"])
+  screen = press(edit app, " dddddd dddd {each("", "?", "q", "\r", "\ry")}")
+  mismatched = characters_of(screen).flat_map(row => {
+    row.filter(
+      ((char, style)) => char != ' ' and is_fixed(style.color) != is_fixed(style.background)
+    )
+  })
+
+  expect mismatched.map(((char, _)) => "{char}").join("") == ""
+}
+
 test "every screen can be drawn at any size" {
   size = each((0, 0), (1, 1), (27, 3), (40, 12), (300, 90))
   var app = app_in([".B/.B"])

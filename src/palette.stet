@@ -4,7 +4,11 @@ import ./tags { Letter }
 
 pub const accent = Style { color: :yellow, bold: true }
 pub const muted = Style { dim: true }
-pub const probe = Style { color: :rgb(90, 255, 255), bold: true }
+
+// Hollows and pictures have this background, since the terminal's own may be light.
+pub const darkness: Color = :rgb(10, 8, 12)
+
+pub const probe = Style { color: :rgb(90, 255, 255), background: darkness, bold: true }
 pub const faint: Color = :numbered(242)
 
 // Each is bright enough for black text on it, and stands out against bone.

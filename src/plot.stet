@@ -3,6 +3,7 @@
 import math { tau }
 import vectors { Vec3, vec2, vec3 }
 import extra/tui { Color, Frame, Style }
+import ./palette { darkness }
 
 // A character has only one color, which is that of its nearest dot.
 data Patch { dots: u8 = 0, color: Color = :usual, depth: F64 = F64.infinity() }
@@ -69,10 +70,14 @@ pub fn Plot.outline(edit self, half_width: F64, half_height: F64, color: Color) 
 
 pub fn Plot.draw(self, edit frame: Frame) {
   for index, patch in @patches {
-    if patch.dots == 0 { continue }
-    glyph = Char.of(blank_braille + patch.dots) else panic("braille has all 256 patterns")
-    frame.put(index % @columns, index / @columns, "{glyph}", Style { color: patch.color })
+    style = Style { color: patch.color, background: darkness }
+    frame.put(index % @columns, index / @columns, "{patch.glyph()}", style)
   }
+}
+
+fn Patch.glyph(self) -> Char {
+  if @dots == 0 { return ' ' }
+  Char.of(blank_braille + @dots) else panic("braille has all 256 patterns")
 }
 
 test "a line is clipped to the frame, and the nearer color wins" {

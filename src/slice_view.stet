@@ -3,7 +3,7 @@ import splitmix
 import extra/tui { Color, Frame, Style }
 import ./block { Cell }
 import ./game { Game, Heading }
-import ./palette
+import ./palette { darkness }
 import ./section { Offset, Section }
 import ./swing { Pose, at_rest }
 import ./tags { letter_char }
@@ -11,8 +11,6 @@ import ./tags { letter_char }
 // How one cell is drawn. It's two columns wide, so that it looks square. Each material has its own
 // glyphs, for terminals without color.
 data Tile { glyphs: Text, style: Style }
-
-const darkness: Color = :rgb(10, 8, 12)
 
 // On a terminal with 16 colors this becomes black, so stone never looks as solid as bone.
 const shadow: Color = :rgb(44, 38, 36)
@@ -95,6 +93,5 @@ pub fn draw(edit frame: Frame, game: Game, pose: Pose) {
     }
   }
 
-  probe_style = Style { ..palette.probe, background: darkness }
-  frame.put(2 * middle_column, middle_row, probe_glyphs(game.heading), probe_style)
+  frame.put(2 * middle_column, middle_row, probe_glyphs(game.heading), palette.probe)
 }

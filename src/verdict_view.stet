@@ -13,7 +13,7 @@ import ./tags { letter_char }
 import ./verdict { Finding, Verdict }
 
 const finding_columns = 20
-const wrong = Style { color: :red, bold: true }
+const wrong = Style { color: :numbered(196), background: palette.darkness, bold: true }
 
 // Neighboring bones that have no tag differ in shade, so that they can be told apart.
 const untagged_shades: [u8; 3] = [253, 245, 249]

@@ -19,6 +19,15 @@ test "q quits, and the terminal is put back" {
   expect Stdout.out.contains("ONE SLICE OF STONE")
 }
 
+test "Esc and a key that arrives with it are two keys" {
+  run_as_written()
+
+  // Esc closes the help, and then the question whether to open the egg.
+  Stdin.after(1s, "\x1b\r\x1b{each("", "d", "\t", "\x1b[C")}q")
+  Stdin.after(2s, "\x03")
+  expect main() == 0
+}
+
 test "Ctrl-C isn't a success" {
   run_as_written()
   Stdin.after(1s, "\x03")

@@ -29,4 +29,5 @@
   spots belong together. A small bone may still be untagged when it's silent.
 - Opening the egg is final, so it asks first. Quitting with q asks if there are tags to lose, and
   Ctrl-C never does. Nothing is saved.
+- Alt with a key counts as Esc and then that key, since a terminal sends the same for both.
 - An egg's number is from 0 to 4,294,967,295, and a random one is below 100,000.

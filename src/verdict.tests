@@ -25,6 +25,16 @@ test "a match across a crack is wrong, however short" {
   expect verdict_for("A       A A").matches.map(each => each.is_correct) == [true, false]
 }
 
+test "the same tags make as many correct matches, whichever was placed first" {
+  // The far end of the long bone is five cells from both of the other tags.
+  egg = egg_of(["......./BBBBBB./######./######./####B.."])
+  (far, near, stray) = (cell(0, 1), cell(5, 1), cell(4, 4))
+  first: Tags = Map.of([near, far, stray], at => (at, 0))
+  second: Tags = Map.of([stray, far, near], at => (at, 0))
+  expect judge(egg, first).matches.count(each => each.is_correct)
+    == judge(egg, second).matches.count(each => each.is_correct)
+}
+
 test "a bone earns a quarter for one tag, and all for tags that span three quarters of it" {
   expect percents("") == [0, 0] and verdict_for("").score() == 0
   expect percents("A") == [25, 0]

@@ -1,3 +1,4 @@
+import random
 import ./drawings { cell }
 
 test "a letter's tags are linked by the shortest lines, whatever order they were placed in" {
@@ -60,4 +61,14 @@ test "the links are as short as a plain search finds" (
   placed: Tags = Map.of(spots, ((x, y, z)) => (cell(x, y, z), 0))
   lengths = links(placed).map(link => length_of(link.from, link.to))
   expect lengths.sorted_by(length => length) == shortest_lengths(placed.keys())
+}
+
+test "the links depend only on where the tags are, and not on when they were placed" (
+  spots: List<(Coordinate, Coordinate, Coordinate, Bool)>,
+  seed: u32,
+) {
+  placed: Tags = Map.of(spots, ((x, y, z, is_b)) => (cell(x, y, z), if is_b { 1 } else { 0 }))
+  var order = placed.keys(), rng = random.new(seed)
+  rng.shuffle(edit order)
+  expect links(Map.of(order, at => (at, placed[at]))) == links(placed)
 }

@@ -23,7 +23,7 @@
   slice, trying left, right, up and then down. A tag with another letter is replaced.
 - There are 26 letters. If all are in use, n keeps the current one.
 - Each letter's tags are linked by the shortest lines that join them all, and each link is one match.
-  Where lines tie, the order in which the tags were placed decides.
+  Where lines tie, the tags' places decide, so the same tags always make the same matches.
 - If several letters are on one bone, only the best counts. Percentages are rounded down.
 - A tag quiets the echo for all bone within four cells, so that the echo doesn't give away which
   spots belong together. A small bone may still be untagged when it's silent.

@@ -82,7 +82,9 @@ pub fn links(tags: Tags) -> List<Link> {
         == if each < letter { max(cells_with(tags, each).size - 1, 0) } else { 0 }
     }
 
-    added = shortest_links(cells_with(tags, letter), letter)
+    // Where lines tie, the order of the cells decides, so it mustn't be the order of tagging.
+    cells = cells_with(tags, letter).sorted_by(cell => (cell.x, cell.y, cell.z))
+    added = shortest_links(cells, letter)
     proof stay_linked(chosen, added)
     chosen += added
   }

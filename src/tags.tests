@@ -13,7 +13,7 @@ test "the links join all of a letter's tags, and no others" (spots: List<(u8, u8
   placed: Tags = Map.of(spots, ((x, y, is_z)) => (cell(x, y), if is_z { 25 } else { 0 }))
   for letter in [0, 25] {
     cells = cells_with(placed, letter)
-    var joined = Set.of(cells.first_items(1))
+    var joined = Set.of(cells.sorted_by(at => (at.x, at.y)).first_items(1))
     for link in links(placed).filter(link => link.letter == letter) {
       expect joined.has(link.from) and not joined.has(link.to)
       joined.add(link.to)

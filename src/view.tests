@@ -244,6 +244,14 @@ test "a perfect score can be earned with the keys alone" {
   expect screen.contains("Score: 100 of 100") and screen.contains("Wrong (×): 0")
 }
 
+test "the help says which two tags earn all of a hooked bone, since those at its tips don't" {
+  hook = [".BBBBBBBB./.#######B./.BBBBBBBB./.........."]
+  var tips = app_in(hook), farthest = app_in(hook)
+  expect press(edit tips, "?").text().contains("farthest apart")
+  expect press(edit tips, "? ss \ry").text().contains("Score: 52 of 100")
+  expect press(edit farthest, " sssdddddddd \ry").text().contains("Score: 100 of 100")
+}
+
 test "the help fits the screen, and the key that closes it doesn't tag" {
   var app = app_in([".B"])
   screen = press(edit app, "?").text()

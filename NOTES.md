@@ -17,8 +17,8 @@
 
 ## Other rules
 - Two bones never touch, even at a corner.
-- The passages reach both ends of every bone, and every hollow can be reached. A sealed one is crystal.
-- A bone's length is the straight line between the two of its cells that are farthest apart.
+- The passages reach both ends of every bone, as README.md defines them. Any other tip may be buried.
+- Every hollow can be reached. A sealed one is crystal.
 - Space tags the bone that the probe faces. If it faces none, it turns to one that it touches in the
   slice, trying left, right, up and then down. A tag with another letter is replaced.
 - There are 26 letters. If all are in use, n keeps the current one.

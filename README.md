@@ -29,6 +29,9 @@ An egg has 20 to 22 bones, counting both pieces of the three that have cracked. 
 one tag, rising to 100% when two tags with the same letter span three quarters of its length. A
 letter that's on several bones has its credit divided by their number. The score is the average.
 
+Spans and lengths are straight lines, and a bone's *ends* are its two cells that are farthest apart.
+So on a hooked bone such as a shin, they're a tip and the bend, and tags on its two tips earn less.
+
 ## What's proved
 These hold of every call that returns. Nothing proves that the game never panics or hangs.
 - Any two slices give a cell that they share the same glyphs and colors, however you swing or move

@@ -97,7 +97,7 @@ pub fn lay_bones(edit block: Block, shapes: [Shape], roll: F64) -> List<Bone> {
       if not largest.has(cell) { block.set(cell, :silt) }
     }
 
-    if Bone.of(shape.name, largest) is some(bone) { bones.push(bone) }
+    bones.push(Bone.of(shape.name, largest) else panic("the anatomy leaves no room for a bone"))
   }
 
   bones

@@ -65,7 +65,9 @@ passes has all of these, and that the generator hands out no other.
 - The keys, against a plain model of the game and of the slice on the screen. One test plays six eggs
   to a score of 100 through the keys alone. The proofs cover each step of such a game, but not the
   whole run of keys.
-- The sketch and both skeletons in the comparison, dot by dot.
+- Scores below 100, against a plain count, and that the order of tagging changes no link.
+- The sketch and both skeletons in the comparison, dot by dot, and that their colors don't depend on
+  the terminal's theme.
 - The echo, the panel, the dialogs and putting the terminal back.
 
 ## The code

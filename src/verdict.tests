@@ -79,3 +79,35 @@ test "tags at each bone's ends earn 100, but not if they all have one letter" {
   expect judge(egg, lazy).score() == 100 / egg.bones.size
   expect judge(egg, lazy).matches.count(each => not each.is_correct) >= egg.bones.size - 1
 }
+
+// What a letter earns of a bone by README.md, counted up a hundredth of its length at a time.
+fn plain_credit(egg: Egg, placed: Tags, bone: Bone, letter: Letter) -> Int {
+  cells = bone.cells.keys()
+  tagged = cells.filter(at => placed.get(at) == letter)
+  span = widest_square(tagged) else return 0
+  length = widest_square(cells) else panic("a bone has a cell")
+  var percent = 25
+  for hundredths in 1..=75 {
+    if hundredths * hundredths * length <= 100 * 100 * span { percent += 1 }
+  }
+
+  percent / egg.bones.count(other => other.cells.any(at => placed.get(at) == letter))
+}
+
+fn widest_square(cells: [Cell]) -> Int? {
+  cells.flat_map(a => cells.map(b => a.squared_distance(b))).max()
+}
+
+test "any tags earn what a plain count says" (marks: List<(u8, u8)>) {
+  egg = egg_of([".........../BBBB#B#BBBB/###B#B####B/##BB#####BB", "#/B####B/#####B"])
+  cells = egg.fossil.block.cells_of(:bone)
+  letters: [Letter; 3] = [0, 7, 25]
+  placed: Tags = Map.of(marks, ((at, letter)) => (cells[at % cells.size], letters[letter % 3]))
+  expected = egg.bones.map(bone => {
+    letters.map(letter => plain_credit(egg, placed, bone, letter)).max() else panic("no letters")
+  })
+
+  verdict = judge(egg, placed)
+  expect verdict.findings.map(each => each.percent) == expected
+  expect verdict.score() == expected.sum() / 3
+}

@@ -5,11 +5,21 @@
   and tags a bone that it touches.
 - The spec doesn't say what makes a bone unbroken. Here its cells have to join face to face, so the
   two halves of a cracked bone are two bones, and tags on either side of the crack don't match.
+- Should a bone be measured along its curve? Here it's measured in a straight line, so tags on both
+  tips of a shin earn about 65% of it. A change would also move the passages in numbered eggs.
+- Should every wrong match cost points? Here only each bone's best letter counts, so a spare letter
+  that's on every bone costs nothing, and a score of 100 can come with 20 wrong matches.
+- Should the echo go on until every bone has a tag? Here it can fall silent with a whole bone
+  untagged. Going on would give away that a spot is another bone.
+- Should each letter have its own color, or be written on the skeletons? Here A and N share a color,
+  as do B and O and so on, and the pictures tell letters apart by color alone.
+- On a small terminal, should the skeletons come before the list of bones? Here the list gets its
+  room first, so at 59 by 14 there's no picture until you enlarge the window.
 
 ## Rules that must always hold
 1. All three slice directions agree about every cell that they share.
 2. There's a passage from where I start to every bone.
-3. Two of my tags are a correct match when they lie in the same unbroken bone, and only then.
+3. Two linked tags are a correct match when they lie in the same unbroken bone, and only then.
 4. My probe only moves through hollows, a cell at a time, within the slice that I see. Swinging the
    slice never moves it.
 5. My tags are always on bone, and tagging one cell never changes the tag on another.
@@ -21,12 +31,13 @@
 - Every hollow can be reached. A sealed one is crystal.
 - Space tags the bone that the probe faces. If it faces none, it turns to one that it touches in the
   slice, trying left, right, up and then down. A tag with another letter is replaced.
+- A key that's pressed during a swing acts in the new slice.
 - There are 26 letters. If all are in use, n keeps the current one.
 - Each letter's tags are linked by the shortest lines that join them all, and each link is one match.
   Where lines tie, the tags' places decide, so the same tags always make the same matches.
 - If several letters are on one bone, only the best counts. Percentages are rounded down.
 - A tag quiets the echo for all bone within four cells, so that the echo doesn't give away which
-  spots belong together. A small bone may still be untagged when it's silent.
+  spots belong together. Even a large bone is silent if it only lies open near other bones' tags.
 - Opening the egg is final, so it asks first. Quitting with q asks if there are tags to lose, and
   Ctrl-C never does. Nothing is saved.
 - Alt with a key counts as Esc and then that key, since a terminal sends the same for both.

@@ -40,7 +40,7 @@ These hold of every call that returns. Nothing proves that the game never panics
   glyphs stand for what, and the swing's animation are only tested.
 - Each letter's tags are linked by the shortest lines that join them all, and to no other tags.
 - Every link is judged, and it's correct exactly when a chain of bone cells, face to face, joins its
-  two tags. Showing the verdict is only tested.
+  two tags. Passing your tags to the judge and showing the verdict are only tested.
 - The probe is always in a hollow. A step takes it one cell within the slice, unless that cell isn't
   a hollow, and a swing changes nothing but the slice's direction. Some slice leads across each of
   its cell's six faces, and playing never changes the egg. Which key does what is only tested.

@@ -1,20 +1,12 @@
 # Notes
 
 ## Open questions
-- The spec doesn't say whether the probe can enter a bone. Here it can't: it stays in the hollows,
-  and tags a bone that it touches.
-- The spec doesn't say what makes a bone unbroken. Here its cells have to join face to face, so the
-  two halves of a cracked bone are two bones, and tags on either side of the crack don't match.
-- Should a bone be measured along its curve? Here it's measured in a straight line, so tags on both
-  tips of a shin earn about 65% of it. A change would also move the passages in numbered eggs.
 - Should every wrong match cost points? Here only each bone's best letter counts, so a spare letter
   that's on every bone costs nothing, and a score of 100 can come with 20 wrong matches.
 - Should the echo go on until every bone has a tag? Here it can fall silent with a whole bone
   untagged. Going on would give away that a spot is another bone.
 - Should each letter have its own color, or be written on the skeletons? Here A and N share a color,
   as do B and O and so on, and the pictures tell letters apart by color alone.
-- On a small terminal, should the skeletons come before the list of bones? Here the list gets its
-  room first, so at 59 by 14 there's no picture until you enlarge the window.
 
 ## Rules that must always hold
 1. All three slice directions agree about every cell that they share.
@@ -26,6 +18,9 @@
 6. A perfect score can be earned in every egg, and putting one letter on everything doesn't earn it.
 
 ## Other rules
+- The probe can't enter bone. It tags a bone that it touches.
+- A bone is unbroken if its cells join face to face. So the two pieces of a cracked bone are two
+  bones, and tags on either side of the crack don't match.
 - Two bones never touch, even at a corner.
 - The passages reach both ends of every bone, as README.md defines them. Any other tip may be buried.
 - Every hollow can be reached. A sealed one is crystal.
@@ -40,5 +35,7 @@
   spots belong together. Even a large bone is silent if it only lies open near other bones' tags.
 - Opening the egg is final, so it asks first. Quitting with q asks if there are tags to lose, and
   Ctrl-C never does. Nothing is saved.
+- On a small terminal, the list of bones gets its room before the two skeletons do.
 - Alt with a key counts as Esc and then that key, since a terminal sends the same for both.
-- An egg's number is from 0 to 4,294,967,295, and a random one is below 100,000.
+- An egg's number is from 0 to 4,294,967,295, and a random one is below 100,000. Numbered eggs
+  stay as they are from one version to the next.

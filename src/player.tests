@@ -1,6 +1,9 @@
 // A player who knows where every bone is, for tests that play whole games.
 import ./block { Cell }
 import ./egg { Egg }
+import ./game { Game }
+import ./regions { flood, neighbors }
+import ./tags { Letter }
 
 // This has its own account of what the keys do, and asks the game nothing.
 data Place { cell: Cell, view: Char }
@@ -55,4 +58,37 @@ pub fn perfect_keys(egg: Egg) -> Text {
   }
 
   keys
+}
+
+// Takes the probe into a hollow, or up to a cell of bone. It skips the screen, which is slow.
+pub fn go_to(edit game: Game, goal: Cell) {
+  if game.probe == goal { return }
+  game.swing_to(:side)
+  var place = Place { cell: game.probe, view: '1' }
+  for key in keys_to(game.egg.value, edit place, goal).chars {
+    match key {
+      '1' => game.swing_to(:side)
+      '2' => game.swing_to(:top)
+      '3' => game.swing_to(:end)
+      'a' => game.step(:left)
+      'd' => game.step(:right)
+      'w' => game.step(:up)
+      else => game.step(:down)
+    }
+  }
+}
+
+// Goes to each cell in turn, and does there what Space does.
+pub fn tag(edit game: Game, letter: Letter, cells: [Cell]) {
+  game.shift_letter(letter - game.letter)
+  for cell in cells {
+    go_to(edit game, cell)
+    game.toggle_tag()
+  }
+}
+
+// The cells of each bone that the probe can touch.
+pub fn exposed_cells(egg: Egg) -> List<List<Cell>> {
+  open = flood(egg.fossil.block, :hollow, egg.fossil.start)
+  egg.bones.map(bone => bone.cells.keys().filter(at => neighbors(at).any(near => open.has(near))))
 }

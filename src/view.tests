@@ -2,9 +2,9 @@
 import random
 import extra/tui { Frame }
 import ./app { Turn }
-import ./drawings { characters_of, dots_of, egg_of }
+import ./drawings { cell, characters_of, dots_of, egg_of }
 import ./model { Model, Press }
-import ./player { perfect_keys }
+import ./player { exposed_cells, go_to, perfect_keys, tag }
 import ./swing
 
 const right = "\x1b[C"
@@ -85,6 +85,43 @@ test "the panel counts down the steps to bone" {
   expect press(edit app, " ").text().contains("Echo: silent")
 }
 
+// What the panel says once the probe is back where it started.
+fn echo_at_start(edit app: App) -> Text {
+  go_to(edit app.game, cell(0, 0, 0))
+  line = press(edit app, "").text().lines().first_where(each => each.contains("Echo: ")) else ""
+  line.cut_text("Echo: ").1 else panic("the panel has no echo")
+}
+
+fn opened(take app: App) -> Text { press(edit app, "\ry").text() }
+
+test "the echo leads to the last bone with no tag, though other bones' tags are all around it" {
+  var app = App.new(3)
+  neck = app.game.egg.bones.find_where(bone => bone.name == "neck") else panic("there's no neck")
+  for letter, cells in exposed_cells(app.game.egg.value) {
+    if letter != neck { tag(edit app.game, letter, cells) }
+  }
+
+  expect echo_at_start(edit app) == "bone in 30 steps" and opened(app).contains("Score: 95 of")
+  tag(edit app.game, neck, [cell(-20, -4, -3)])
+  expect echo_at_start(edit app) == "silent" and opened(app).contains("Score: 96 of")
+  tag(edit app.game, neck, [cell(-20, -4, -3)])
+  expect echo_at_start(edit app) == "bone in 30 steps"
+}
+
+// Egg 2, with A on left rib 2, B on right rib 2 and C on right thigh b.
+fn three_bones_traced() -> App {
+  var app = App.new(2)
+  tag(edit app.game, 0, [cell(-2, -2, 6), cell(0, 8, 8)])
+  tag(edit app.game, 1, [cell(-2, 4, -5), cell(1, 12, 2)])
+  tag(edit app.game, 2, [cell(2, -1, -8), cell(7, 1, -8)])
+  app
+}
+
+test "until then, the echo leads to bone that has no tag nearby" {
+  var app = three_bones_traced()
+  expect echo_at_start(edit app) == "bone in 10 steps"
+}
+
 test "a tag shows on its cell, and the panel says what Space would do" {
   var app = app_in([".B"])
   expect press(edit app, "").text().contains("Space tags this bone")
@@ -146,7 +183,7 @@ test "each key does what a plain model says, in the game and on the screen" (see
     screen = press(edit app, key.bytes)
     model.press(key)
     expect app.game.probe == model.probe
-    expect Map.of_pairs(app.game.tags.map((cell, letter) => (cell, u8('A' + letter)))) == model.tags
+    expect Map.of_pairs(app.game.tags.map((at, letter) => (at, u8('A' + letter)))) == model.tags
 
     characters = characters_of(screen)
     for row in -3..=3 {

@@ -9,6 +9,13 @@ const quiet_radius = 4
 
 // The number of steps through the hollows, in any slices, until the probe touches such bone.
 pub fn steps_to_bone(game: Game) -> Size? {
+  // It's silent only when every bone has a tag.
+  claim if result is none {
+    every bone in game.egg.bones {
+      any cell in bone.cells { game.tags.has(cell) }
+    }
+  }
+
   for hollow, steps in flood(game.egg.fossil.block, :hollow, game.probe) {
     if neighbors(hollow).any(cell => echoes(game, cell)) { return steps }
   }

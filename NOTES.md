@@ -3,8 +3,6 @@
 ## Open questions
 - Should every wrong match cost points? Here only each bone's best letter counts, so a spare letter
   that's on every bone costs nothing, and a score of 100 can come with 20 wrong matches.
-- Should the echo go on until every bone has a tag? Here it can fall silent with a whole bone
-  untagged. Going on would give away that a spot is another bone.
 - Should each letter have its own color, or be written on the skeletons? Here A and N share a color,
   as do B and O and so on, and the pictures tell letters apart by color alone.
 
@@ -16,6 +14,7 @@
    slice never moves it.
 5. My tags are always on bone, and tagging one cell never changes the tag on another.
 6. A perfect score can be earned in every egg, and putting one letter on everything doesn't earn it.
+7. The echo is silent only when every bone has a tag.
 
 ## Other rules
 - The probe can't enter bone. It tags a bone that it touches.
@@ -32,7 +31,7 @@
   Where lines tie, the tags' places decide, so the same tags always make the same matches.
 - If several letters are on one bone, only the best counts. Percentages are rounded down.
 - A tag quiets the echo for all bone within four cells, so that the echo doesn't give away which
-  spots belong together. Even a large bone is silent if it only lies open near other bones' tags.
+  spots belong together. Only its last hint, toward a bone with no tag, may give that away.
 - Opening the egg is final, so it asks first. Quitting with q asks if there are tags to lose, and
   Ctrl-C never does. Nothing is saved.
 - On a small terminal, the list of bones gets its room before the two skeletons do.

@@ -22,7 +22,8 @@ It's best in a color terminal of at least 80 by 24, with a font that has braille
 | ?, q | Help, quit |
 
 In the slice, `██` is bone, `▒▒` silt, `▓▓` shell, `░░` rock and `<>` crystal. Hollows are dark, with
-dots where you've been. The echo counts the steps to bone that has no tag nearby.
+dots where you've been. The echo counts the steps to bone that has no tag within four cells. Once
+there's none in reach, it counts the steps to the nearest bone that has no tag anywhere on it.
 
 ## The score
 An egg has 20 to 22 bones, counting both pieces of the three that have cracked. Each earns 25% for
@@ -47,6 +48,8 @@ These hold of every call that returns. Nothing proves that the game never panics
 - Tags are always on bone. If the probe touches bone in the slice, tagging marks or clears one such
   cell, the one that it faces if that's bone, and leaves every other tag alone. Moving, swinging and
   choosing a letter change no tag.
+- The echo is silent only when every bone has a tag. The steps that it counts, that it does fall
+  silent, and the panel's words for it are only tested.
 - The score is 100 exactly when every bone has two tags that span three quarters of its length, with
   a letter that's on no other bone. So in an egg that passes the checks below, a letter for each
   bone at both of its ends earns 100, and one letter alone never does. The exact value of a lower
@@ -68,7 +71,8 @@ passes has all of these, and that the generator hands out no other.
 - Scores below 100, against a plain count, and that the order of tagging changes no link.
 - The sketch and both skeletons in the comparison, dot by dot, and that their colors don't depend on
   the terminal's theme.
-- The echo, the panel, the dialogs and putting the terminal back.
+- The echo's steps, against a plain search.
+- The panel, the dialogs and putting the terminal back.
 
 ## The code
 | In src/ | What it has |

@@ -5,7 +5,7 @@ import ./block { Block, Cell, Material }
 import ./bones { Bone, check_skeleton, is_skeleton_of }
 import ./caves { Softness }
 import ./fossil { Fossil }
-import ./regions { are_joined, flood, neighbors, share_face }
+import ./regions { are_joined, flood, joined_alike, neighbors, share_face }
 import ./tags { letter_count }
 
 // The same number always makes the same egg.
@@ -38,6 +38,20 @@ pub fn Egg.of(
 pub spec fn Egg.is_in_reach(self, cell: Cell) -> Bool {
   any hollow: Cell {
     are_joined(@fossil.block, :hollow, @fossil.start, hollow) and share_face(hollow, cell)
+  }
+}
+
+// The fossil says this of the block, and here it's said of the list.
+pub proof fn every_bone_is_in_reach(egg: Egg) {
+  claim every bone in egg.bones {
+    any cell in bone.cells { egg.is_in_reach(cell) }
+  } by {
+    prove egg.fossil.block.at(bone.ends.0) is :bone
+    prove every cell: Cell {
+      if are_joined(egg.fossil.block, :bone, cell, bone.ends.0) { bone.cells.has(cell) }
+    } by {
+      joined_alike(egg.fossil.block, :bone, cell, bone.ends.0, cell)
+    }
   }
 }
 

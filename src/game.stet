@@ -1,7 +1,7 @@
 // The exploration of one egg. This module knows nothing about the screen or the keys.
 import ./block { Cell, Material }
 import ./egg { Egg }
-import ./regions { share_face }
+import ./regions { are_joined, one_step_joins, share_face }
 import ./section { Direction, Offset, Section }
 import ./tags { Letter, Tags, first_unused, letter_count }
 
@@ -26,6 +26,9 @@ pub type Game {
 }
   // The probe is never inside stone or bone.
   claim @egg.fossil.block.at(@probe) is :hollow
+
+  // It never leaves the passages that lead to the bones.
+  claim are_joined(@egg.fossil.block, :hollow, @egg.fossil.start, @probe)
 
   // Tags are always on bone.
   claim every cell, _ in @tags { @egg.fossil.block.at(cell) is :bone }
@@ -70,6 +73,7 @@ pub fn Game.step(edit self, heading: Heading) {
   @heading = heading
   next = @cell_toward(heading)
   if @material_at(next) is :hollow {
+    proof one_step_joins(@egg.fossil.block, :hollow, @egg.fossil.start, @probe, next)
     @probe = next
     @trail.add(next)
   }

@@ -40,6 +40,14 @@ pub proof fn joined_alike(block: Block, material: Material, a: Cell, b: Cell, ot
   joins_carry_on(block, material, b, a, other)  // This way starts with the walk backward.
 }
 
+pub proof fn one_step_joins(block: Block, material: Material, from: Cell, to: Cell, next: Cell) {
+  require are_joined(block, material, from, to), share_face(to, next), block.at(next) == material
+  claim are_joined(block, material, from, next)
+
+  walk_joins(block, material, to, next, Steps { count: 1 })
+  joins_carry_on(block, material, from, to, next)
+}
+
 pub fn neighbors(cell: Cell) -> [Cell; 6] {
   claim every other: Cell { result.has(other) == share_face(cell, other) }
 

@@ -62,7 +62,7 @@ fn handle_quit(edit app: App) {
 }
 
 fn help(edit app: App) {
-  ui.dialog("help", "One Slice of Stone", width: :fixed(72), gap: 1, () => {
+  ui.dialog("help", "One Slice of Stone", width: :fixed(78), gap: 1, () => {
     help_view.show()
     if closing_keys.any(key => ui.is_pressed(key)) { app.screen = :exploring }
     handle_quit(edit app)

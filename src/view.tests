@@ -293,6 +293,7 @@ test "the help fits the screen, and the key that closes it doesn't tag" {
   var app = app_in([".B"])
   screen = press(edit app, "?").text()
   expect screen.contains("Your probe") and screen.contains("Press Space to explore")
+  expect screen.contains("silent only when every bone has a tag") and not screen.contains("…")
   _ = press(edit app, each(" ", "\r", escape, "?"))
   expect app.screen is :exploring and app.game.tags.is_empty()
 }

@@ -209,6 +209,43 @@ test "finishing shows the score, each bone and each wrong match" {
   expect screen.contains("A 50% bone 1        A 12% bone 2") and screen.count("×") == 2
 }
 
+test "a wrong match costs a point, and leaves each bone's percentage as it was" {
+  var app = three_bones_traced()
+  right_only = opened(app)
+  expect right_only.contains("Score: 14 of") and right_only.lines()[1].ends_with("Wrong (×): 0")
+
+  tag(edit app.game, 3, [cell(0, 4, 10), cell(0, 9, -3)])
+  screen = opened(app)
+  expect ["A100% left rib 2", "B100% right rib 2", "C100% right thigh b"].all(
+    finding => screen.contains(finding)
+  )
+  expect screen.contains("Score: 13 of")
+  expect screen.lines()[1].ends_with("Wrong (×): 1, 1 point off each")
+}
+
+test "wrong matches don't take the score below 0" {
+  var app = App.new(2)
+  tag(edit app.game, 0, [cell(-2, -2, 6), cell(-2, 4, -5), cell(2, -1, -8)])
+  screen = opened(app)
+  expect screen.count(" 8% ") == 3 and screen.contains("Score: 0 of")
+  expect screen.lines()[1].ends_with("Wrong (×): 2, 1 point off each")
+}
+
+test "a spare letter on every bone isn't free" {
+  var app = App.new(2)
+  egg = app.game.egg
+  for letter, cells in exposed_cells(egg.value) {
+    (first, last) = egg.bones[letter].ends
+    spare = cells.first_where(at => at != first and at != last) else panic("only its ends show")
+    tag(edit app.game, letter, [first, last])
+    tag(edit app.game, 'V' - 'A', [spare])
+  }
+
+  screen = opened(app)
+  expect screen.count("100% ") == 21 and screen.contains("Score: 80 of")
+  expect screen.lines()[1].ends_with("Wrong (×): 20, 1 point off each")
+}
+
 test "with no tags, the player's half of the comparison is empty" {
   var app = app_in([".B"])
   screen = press(edit app, "\ry")

@@ -155,15 +155,17 @@ pub fn Verdict.score(self) -> Int {
   @findings.sum(each => each.percent) / @findings.size
 }
 
-spec fn is_perfect(egg: Egg, tags: Tags) -> Bool {
-  every bone in egg.bones { is_traced(bone, egg.bones, tags) }
+// Every bone is traced in full, and no match is wrong.
+spec fn is_perfect(egg: Egg, tags: Tags, linked: [Link]) -> Bool {
+  (every bone in egg.bones { is_traced(bone, egg.bones, tags) })
+    and every link in linked { are_joined(egg.fossil.block, :bone, link.from, link.to) }
 }
 
 pub proof fn perfect_tags_score_100(egg: Egg, tags: Tags) {
   require egg.is_fair()
   claim if judge(egg, tags) returns verdict {
     if verdict.score() returns score {
-      0 <= score <= 100 and (score == 100) == is_perfect(egg, tags)
+      0 <= score <= 100 and (score == 100) == is_perfect(egg, tags, links(tags))
     }
   }
 }
@@ -178,7 +180,7 @@ pub proof fn tagging_the_ends_is_perfect(egg: Egg, tags: Tags) {
         and (cell == egg.bones[letter].ends.0 or cell == egg.bones[letter].ends.1))
   }
 
-  claim is_perfect(egg, tags)
+  claim is_perfect(egg, tags, links(tags))
 
   prove every letter, bone in egg.bones { is_traced(bone, egg.bones, tags) } by {
     prove tags.get(bone.ends.0) == letter and tags.get(bone.ends.1) == letter
@@ -187,7 +189,7 @@ pub proof fn tagging_the_ends_is_perfect(egg: Egg, tags: Tags) {
 
 pub proof fn one_letter_is_never_perfect(egg: Egg, tags: Tags, letter: Letter) {
   require egg.is_fair(), every _, each in tags { each == letter }
-  claim not is_perfect(egg, tags)
+  claim not is_perfect(egg, tags, links(tags))
 
   prove not (is_traced(egg.bones[0], egg.bones, tags) and is_traced(egg.bones[1], egg.bones, tags))
 }

@@ -109,5 +109,9 @@ test "any tags earn what a plain count says" (marks: List<(u8, u8)>) {
 
   verdict = judge(egg, placed)
   expect verdict.findings.map(each => each.percent) == expected
-  expect verdict.score() == expected.sum() / 3
+  wrong = links(placed).count(link => {
+    not egg.bones.any(bone => bone.cells.has(link.from) and bone.cells.has(link.to))
+  })
+
+  expect verdict.score() == max(expected.sum() / 3 - wrong, 0)
 }

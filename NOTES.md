@@ -1,8 +1,6 @@
 # Notes
 
 ## Open questions
-- Should every wrong match cost points? Here only each bone's best letter counts, so a spare letter
-  that's on every bone costs nothing, and a score of 100 can come with 20 wrong matches.
 - Should each letter have its own color, or be written on the skeletons? Here A and N share a color,
   as do B and O and so on, and the pictures tell letters apart by color alone.
 
@@ -13,7 +11,8 @@
 4. My probe only moves through hollows, a cell at a time, within the slice that I see. Swinging the
    slice never moves it.
 5. My tags are always on bone, and tagging one cell never changes the tag on another.
-6. A perfect score can be earned in every egg, and putting one letter on everything doesn't earn it.
+6. I score 100 exactly when every bone is traced in full and no match is wrong. I can do that in
+   every egg, and putting one letter on everything doesn't earn it.
 7. The echo is silent only when every bone has a tag.
 
 ## Other rules

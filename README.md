@@ -28,7 +28,9 @@ there's none in reach, it counts the steps to the nearest bone that has no tag a
 ## The score
 An egg has 20 to 22 bones, counting both pieces of the three that have cracked. Each earns 25% for
 one tag, rising to 100% when two tags with the same letter span three quarters of its length. A
-letter that's on several bones has its credit divided by their number. The score is the average.
+letter that's on several bones has its credit divided by their number. The score is the bones'
+average, rounded down, less one point for each wrong match, and never below 0. A match is a line
+between two tags with the same letter, and it's wrong if they're on different bones.
 
 Spans and lengths are straight lines, and a bone's *ends* are its two cells that are farthest apart.
 So on a hooked bone such as a shin, they're a tip and the bend, and tags on its two tips earn less.
@@ -51,9 +53,9 @@ These hold of every call that returns. Nothing proves that the game never panics
 - The echo is silent only when every bone has a tag. The steps that it counts, that it does fall
   silent, and the panel's words for it are only tested.
 - The score is 100 exactly when every bone has two tags that span three quarters of its length, with
-  a letter that's on no other bone. So in an egg that passes the checks below, a letter for each
-  bone at both of its ends earns 100, and one letter alone never does. The exact value of a lower
-  score is only tested.
+  a letter that's on no other bone, and no match is wrong. So in an egg that passes the checks
+  below, a letter for each bone at both of its ends earns 100, and one letter alone never does. No
+  score is below 0. The exact value of a lower score, and so what a wrong match costs, is only tested.
 
 ## What's checked at run time
 Each egg is checked as it's made, and one that fails is made again. It's proved that an egg which

@@ -5,7 +5,7 @@ import ./palette { accent, muted }
 const story = [
   "Your probe @> is in a fossil egg. You see one flat slice, in which bones are white spots and hollows are dark. At a dead end, swing the slice.",
   "Follow each bone from slice to slice, and give it a letter of its own. Tag its two spots that are farthest apart, which on a hooked bone may be a tip and the bend. Three bones have cracked, and each piece counts as a bone.",
-  "The echo counts the steps to bone that has no tag nearby, or else to a bone with no tag at all. It's silent only when every bone has a tag.",
+  "The echo counts the steps to bone that has no tag nearby, or else to a bone with no tag at all. It's silent only when every bone has a tag.\nYour score is the bones' average, less a point for each wrong match, and never below 0. A match is wrong if it links tags on two different bones.",
 ]
 
 const keys = [

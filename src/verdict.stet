@@ -145,14 +145,21 @@ fn traced_percent(squared_span: Int, squared_length: Int) -> Int {
   percent_for_finding + (rest * rest * span / full_span).isqrt()
 }
 
-// Every bone counts the same. It's rounded down, so that 100 takes them all.
+pub fn Verdict.wrong_count(self) -> Size { @matches.count(each => not each.is_correct) }
+
+// Every bone counts the same, and the average is rounded down, so that 100 takes them all. Each
+// wrong match costs a point.
 pub fn Verdict.score(self) -> Int {
   require not @findings.is_empty()
   claim if every each in @findings { 0 <= each.percent <= 100 } {
-    0 <= result <= 100 and (result == 100) == every each in @findings { each.percent == 100 }
+    0 <= result <= 100
+      and (result == 100)
+        == ((every each in @findings { each.percent == 100 })
+          and every each in @matches { each.is_correct })
   }
 
-  @findings.sum(each => each.percent) / @findings.size
+  average = @findings.sum(each => each.percent) / @findings.size
+  max(average - @wrong_count(), 0)
 }
 
 // Every bone is traced in full, and no match is wrong.

@@ -76,7 +76,8 @@ test "tags at each bone's ends earn 100, but not if they all have one letter" {
 
   expect judge(egg, right).score() == 100
   expect judge(egg, right).matches.map(each => each.is_correct) == List.filled(egg.bones.size, true)
-  expect judge(egg, lazy).score() == 100 / egg.bones.size
+  expect judge(egg, lazy).findings.all(each => each.percent == 100 / egg.bones.size)
+  expect judge(egg, lazy).score() == 0
   expect judge(egg, lazy).matches.count(each => not each.is_correct) >= egg.bones.size - 1
 }
 

@@ -39,8 +39,10 @@ pub fn show(game: Game, verdict: Verdict, turn: Turn) {
 
 fn summary(verdict: Verdict) -> Text {
   found = verdict.findings.count(finding => finding.letter is not none)
-  correct = verdict.matches.count(each => each.is_correct)
-  "Bones found: {found} of {verdict.findings.size}   Correct matches: {correct}   Wrong (×): {verdict.matches.size - correct}"
+  mistakes = verdict.wrong_count()
+  correct = verdict.matches.size - mistakes
+  cost = if mistakes > 0 { ", 1 point off each" } else { "" }
+  "Bones found: {found} of {verdict.findings.size}   Correct matches: {correct}   Wrong (×): {mistakes}{cost}"
 }
 
 fn picture(title: Str, draw: fn(edit Frame)) {

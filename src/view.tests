@@ -204,7 +204,7 @@ test "each key does what a plain model says, in the game and on the screen" (see
 test "finishing shows the score, each bone and each wrong match" {
   var app = app_in([".....#/BBB#BB"])
   screen = press(edit app, " dd dd \ry").text()
-  expect screen.contains("Egg 0 held a Tyrannosaurus. Score: 31 of 100")
+  expect screen.contains("Egg 0 held a Tyrannosaurus. Score: 30 of 100")
   expect screen.contains("Bones found: 2 of 2   Correct matches: 1   Wrong (×): 1")
   expect screen.contains("A 50% bone 1        A 12% bone 2") and screen.count("×") == 2
 }
@@ -331,6 +331,7 @@ test "the help fits the screen, and the key that closes it doesn't tag" {
   screen = press(edit app, "?").text()
   expect screen.contains("Your probe") and screen.contains("Press Space to explore")
   expect screen.contains("silent only when every bone has a tag") and not screen.contains("…")
+  expect screen.contains("less a point for each wrong match")
   _ = press(edit app, each(" ", "\r", escape, "?"))
   expect app.screen is :exploring and app.game.tags.is_empty()
 }

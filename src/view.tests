@@ -260,6 +260,23 @@ test "each bone is listed with the letter that traced it" {
   expect screen.contains("B100% bone 1           0% bone 2        C100% bone 3")
 }
 
+test "A and N, which share a color, are written once in each picture" {
+  var app = App.new(2)
+  tag(edit app.game, 0, [cell(-2, -2, 6), cell(0, 8, 8)])
+  tag(edit app.game, 13, [cell(2, -1, -8), cell(7, 1, -8)])
+  screen = press(edit app, "\ry")
+  expect screen.text().contains("Score: 9 of")
+
+  // The pictures are side by side, between their titles and the list.
+  characters = characters_of(screen)
+  for left in [0, 40] {
+    letters = characters[3..17].flat_map(
+      row => row[left..left + 40].filter(((char, _)) => char is 'A'..='Z')
+    )
+    expect letters == [('A', palette.tag_style(0)), ('N', palette.tag_style(13))]
+  }
+}
+
 test "the summary tells correct matches from wrong ones" {
   var app = app_in([".....#/BBB#BB"])
   expect press(edit app, " d d dd \ry").text().contains("Correct matches: 2   Wrong (×): 1")

@@ -1,5 +1,6 @@
 import ./drawings { cell, characters_of, dots_in, dots_of, egg_of }
-import ./tags { Tags }
+import ./player { exposed_cells, tag }
+import ./tags { Letter, Tags }
 import ./verdict { judge }
 
 // While the skeleton is level, this has four dots to a cell.
@@ -117,4 +118,99 @@ test "a pale bone isn't drawn on the terminal's own background, which may be whi
   drawn = characters_of(real_skeleton(egg_of([".B"]), Map(), Turn {}))
     .flat_map(row => row.filter(((char, _)) => char != ' '))
   expect not drawn.is_empty() and drawn.all(((_, style)) => style.background is not :usual)
+}
+
+// A letter that a picture has to show, and the cells that it could be written at.
+data Wanted { letter: Letter, spots: List<Cell> }
+
+// Rules out each spot that shows neither its letter, nor a cross or an earlier letter in front of
+// that. No other letter may be written.
+fn expect_letters(frame: Frame, egg: Egg, turn: Turn, edit wanted: List<Wanted>) {
+  (plot, characters) = (plot_for(frame, turn), characters_of(frame))
+  var places = List<(Letter, (Int, Int))>()
+  for edit each in wanted {
+    each.spots.retain(spot => {
+      (column, row) = plot.character_at(viewed(spot, egg, turn))
+      char = characters[row][column].0
+      char == '×' or (char is 'A'..='Z' and char <= letter_char(each.letter))
+    })
+
+    expect not each.spots.is_empty()
+    for spot in each.spots {
+      places.push((each.letter, plot.character_at(viewed(spot, egg, turn))))
+    }
+  }
+
+  for row, line in characters {
+    for column, (char, style) in line {
+      letter = Letter.of(Int(char) - 'A') else continue
+      expect places.has((letter, (column, row))) and style == palette.tag_style(letter)
+      expect frame.text().count("{char}") <= wanted.count(each => each.letter == letter)
+    }
+  }
+}
+
+// Both pictures have the size that they get on a screen of 80 by 24.
+fn expect_lettered_at_every_turn(game: Game) {
+  egg = game.egg.value
+  verdict = judge(egg, game.tags)
+  var yours = Set.of(game.tags.values()).map(letter => Wanted {
+    letter,
+    spots: game.tags.keys().filter(at => game.tags.get(at) == letter),
+  })
+
+  var real = List<Wanted>()
+  for index, finding in verdict.findings {
+    if finding.letter is some(letter) {
+      real.push(Wanted { letter, spots: egg.bones[index].cells.keys() })
+    }
+  }
+
+  for (around, over) in [(0, 0), (10, 0), (90, 0), (180, 0), (0, 90), (130, 50), (290, 200)] {
+    turn = Turn { around, over }
+    var left = Frame.new((40, 14)), right = Frame.new((40, 14))
+    draw_tags(edit left, game, verdict, turn)
+    draw_bones(edit right, egg, verdict, turn)
+    expect_letters(left, egg, turn, edit yours)
+    expect_letters(right, egg, turn, edit real)
+
+    var crosses = Set<(Int, Int)>()
+    for each in verdict.matches.filter(each => not each.is_correct) {
+      middle = viewed(each.link.from, egg, turn).mix(viewed(each.link.to, egg, turn), 0.5)
+      (column, row) = plot_for(left, turn).character_at(middle)
+      expect characters_of(left)[row][column].0 == '×'
+      crosses.add((column, row))
+    }
+
+    expect left.text().count("×") == crosses.size and not right.text().contains("×")
+  }
+}
+
+test "whatever the tags, each letter keeps to a spot of its own" (marks: List<(u8, u8)>) {
+  // These bones are close enough for letters and crosses to fall on one character.
+  var game = Game.new(egg_of(["............/BBBB#B#BBBBB", "./.", "./.BBBB/.####/.B"]))
+  cells = exposed_cells(game.egg.value).flat_map(each => each)
+  letters: [Letter; 4] = [0, 1, 13, 25]
+  for (at, letter) in marks.first_items(12) {
+    tag(edit game, letters[letter % 4], [cells[at % cells.size]])
+  }
+
+  expect_lettered_at_every_turn(game)
+}
+
+test "A stays on left rib 2, and N on right thigh b" {
+  var game = Game.new(Egg.new(2))
+  tag(edit game, 0, [cell(-2, -2, 6), cell(0, 8, 8)])
+  tag(edit game, 13, [cell(2, -1, -8), cell(7, 1, -8)])
+  found = judge(game.egg.value, game.tags).findings.filter(each => each.letter is not none)
+  expect found.map(each => (each.name[..], each.letter))
+    == [("right thigh b", some(13)), ("left rib 2", some(0))]
+  expect_lettered_at_every_turn(game)
+}
+
+test "a full game has all of its letters" {
+  var game = Game.new(Egg.new(u32(each(0..3))))
+  egg = game.egg
+  for letter, bone in egg.bones { tag(edit game, letter, [bone.ends.0, bone.ends.1]) }
+  expect_lettered_at_every_turn(game)
 }

@@ -1,9 +1,5 @@
 # Notes
 
-## Open questions
-- Should each letter have its own color, or be written on the skeletons? Here A and N share a color,
-  as do B and O and so on, and the pictures tell letters apart by color alone.
-
 ## Rules that must always hold
 1. All three slice directions agree about every cell that they share.
 2. There's a passage from where I start to every bone.
@@ -33,6 +29,10 @@
   spots belong together. Only its last hint, toward a bone with no tag, may give that away.
 - Opening the egg is final, so it asks first. Quitting with q asks if there are tags to lose, and
   Ctrl-C never does. Nothing is saved.
+- In the comparison, a letter is written at the middle one of its tags, and at the middle of each
+  bone that the list gives it to. It looks as it does in the list, and keeps to that cell as the
+  pictures turn. On one character, a × hides any letter, and a letter hides those later in the
+  alphabet. A and N share a color, as do B and O and so on. The panel's sketch has no letters.
 - On a small terminal, the list of bones gets its room before the two skeletons do.
 - Alt with a key counts as Esc and then that key, since a terminal sends the same for both.
 - An egg's number is from 0 to 4,294,967,295, and a random one is below 100,000. Numbered eggs

@@ -2,7 +2,8 @@
 A terminal game. You guide a tiny probe through the hollows of a fossil egg, and see only one flat
 slice of it. Swing the slice around the probe to find ways onward, follow the white spots of bone
 from slice to slice, and tag those that you believe are one bone with the same letter. Your tags
-build a rough skeleton, which is shown beside the real one when you open the egg.
+build a rough skeleton, which is shown beside the real one when you open the egg. Both pictures
+then have your letters on them, and yours has a × on each wrong match.
 
     stet build
     tmp/main      # a random egg
@@ -73,6 +74,7 @@ passes has all of these, and that the generator hands out no other.
 - Scores below 100, against a plain count, and that the order of tagging changes no link.
 - The sketch and both skeletons in the comparison, dot by dot, and that their colors don't depend on
   the terminal's theme.
+- That each letter in the comparison keeps to its own tag or bone as they turn, and hides no ×.
 - The echo's steps, against a plain search.
 - The panel, the dialogs and putting the terminal back.
 

@@ -9,7 +9,7 @@ import ./egg { Egg, half_length, radius }
 import ./game { Game }
 import ./palette { accent, muted }
 import ./plot { Plot }
-import ./tags { letter_char }
+import ./tags { Letter, cells_with, letter_char }
 import ./verdict { Finding, Verdict }
 
 const finding_columns = 20
@@ -91,23 +91,51 @@ fn draw_tags(edit frame: Frame, game: Game, verdict: Verdict, turn: Turn) {
   }
 
   plot.draw(edit frame)
+  labels = Set.of(game.tags.values()).map(letter => {
+    Label { letter, point: viewed(middlemost(cells_with(game.tags, letter)), egg, turn) }
+  })
+
+  write_labels(edit frame, plot, labels)
+
+  // These come last, so that no letter hides one.
   for mistake in mistakes {
     (column, row) = plot.character_at(mistake)
     frame.put(column, row, "×", wrong)
   }
 }
 
-// Each bone has the color of the letter that traced it.
+// Each bone has the color of the letter that traced it, and that letter on it.
 fn draw_bones(edit frame: Frame, egg: Egg, verdict: Verdict, turn: Turn) {
-  var plot = plot_for(frame, turn)
+  var plot = plot_for(frame, turn), labels = List<Label>()
   for index, bone in egg.bones {
-    color: Color = match verdict.findings[index].letter {
-      some(letter) => palette.letter_color(letter)
-      none => :numbered(untagged_shades[index % untagged_shades.size])
+    var color: Color = :numbered(untagged_shades[index % untagged_shades.size])
+    if verdict.findings[index].letter is some(letter) {
+      color = palette.letter_color(letter)
+      labels.push(Label { letter, point: viewed(middlemost(bone.cells.keys()), egg, turn) })
     }
 
     for cell in bone.cells { plot.disc(viewed(cell, egg, turn), 0.6, color) }
   }
 
   plot.draw(edit frame)
+  write_labels(edit frame, plot, labels)
+}
+
+// A letter to write on a picture, since several letters share each color.
+data Label { letter: Letter, point: Vec3<F64> }
+
+// A letter goes on this cell, to keep it from the joints, where letters would crowd.
+fn middlemost(cells: [Cell]) -> Cell {
+  var total = vec3(0.0, 0.0, 0.0)
+  for cell in cells { total = total + cell.position() }
+  center = total.scale(1.0 / F64(cells.size))
+  cells.min_by(cell => (cell.position() - center).length()) else panic("there are no cells")
+}
+
+// Where two fall on one character, the earlier in the alphabet shows.
+fn write_labels(edit frame: Frame, plot: Plot, labels: [Label]) {
+  for label in labels.sorted_by(each => -each.letter) {
+    (column, row) = plot.character_at(label.point)
+    frame.put(column, row, "{letter_char(label.letter)}", palette.tag_style(label.letter))
+  }
 }

@@ -97,6 +97,13 @@ test "the player's skeleton has a thick line for a match, a cross on a wrong one
   var frame = blank_frame()
   (turn, sign) = each((Turn {}, 1), (Turn { around: 180 }, -1))
   draw_tags(edit frame, game, judge(game.egg.value, game.tags), turn)
+
+  // Each letter takes the place of eight dots, at the middle one of its tags.
+  for letter, column in [52 + sign * 12, 52 + sign * 36] {
+    expect characters_of(frame)[19][column] == (letter_char(letter), palette.tag_style(letter))
+    frame.put(column, 19, "⣿", Style { color: palette.letter_color(letter) })
+  }
+
   dots = dots_of(frame)
   for x in 0..=24 { expect square((sign * x, 4), 1).all(dot => dots.has(dot)) }
   for x in 29..=43 {

@@ -56,7 +56,7 @@ These hold of every call that returns. Nothing proves that the game never panics
 - The score is 100 exactly when every bone has two tags that span three quarters of its length, with
   a letter that's on no other bone, and no match is wrong. So in an egg that passes the checks
   below, a letter for each bone at both of its ends earns 100, and one letter alone never does. No
-  score is below 0. The exact value of a lower score, and so what a wrong match costs, is only tested.
+  score is below 0. A lower score's exact value, and so a wrong match's cost, is only tested.
 
 ## What's checked at run time
 Each egg is checked as it's made, and one that fails is made again. It's proved that an egg which

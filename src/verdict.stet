@@ -196,7 +196,7 @@ pub proof fn tagging_the_ends_is_perfect(egg: Egg, tags: Tags) {
 
 pub proof fn one_letter_is_never_perfect(egg: Egg, tags: Tags, letter: Letter) {
   require egg.is_fair(), every _, each in tags { each == letter }
-  claim not is_perfect(egg, tags, links(tags))
+  claim any bone in egg.bones { not is_traced(bone, egg.bones, tags) }
 
   prove not (is_traced(egg.bones[0], egg.bones, tags) and is_traced(egg.bones[1], egg.bones, tags))
 }

@@ -69,6 +69,7 @@ proof fn joining_keeps_offer_best(
   prove every cell in joined {
     are_linked(chosen + [link], cell, link.to, squared_line(cell, offer.to))
   } by {
+    // The new link was the shortest offer, so it's no longer than this cell's own line.
     linked_by_way_of(chosen, cell, last, link, squared_line(cell, offer.to))
   }
 }

@@ -1,5 +1,12 @@
 # Notes
 
+## Open questions
+- Should discarding the shelf's last row start a random egg? It does, with the help, since the
+  ticket says that of an empty shelf.
+- If an egg's save couldn't be read when I started it, and later turns out to hold a dig, which dig
+  should win? The saved one does, and the one that I'm playing stays "Not saved". The same goes if
+  another game changed the egg's dig while mine couldn't mark the egg as in use.
+
 ## Rules that must always hold
 1. All three slice directions agree about every cell that they share.
 2. There's a passage from where I start to every bone.
@@ -10,6 +17,14 @@
 6. I score 100 exactly when every bone is traced in full and no match is wrong. I can do that in
    every egg, and putting one letter on everything doesn't earn it.
 7. The echo is silent only when every bone has a tag.
+8. A dig comes back exactly as I left it. If the game is killed, it comes back as it really was at
+   one moment, with at most the last second lost.
+9. Once I've seen an egg's real skeleton, that dig never comes back, and the egg's best score never
+   goes down.
+10. Rules 8 and 9 hold unless the game told me "Not saved" or "Save was damaged". Rules 1 to 7 hold
+    whatever is in the folder, and a damaged save is never played.
+11. A save that fails leaves the last good one whole.
+12. While one game is in an egg, another can't play or discard it. A killed game leaves no egg in use.
 
 ## Other rules
 - The probe can't enter bone. It tags a bone that it touches.
@@ -27,13 +42,28 @@
 - If several letters are on one bone, only the best counts. Percentages are rounded down.
 - A tag quiets the echo for all bone within four cells, so that the echo doesn't give away which
   spots belong together. Only its last hint, toward a bone with no tag, may give that away.
-- Opening the egg is final, so it asks first. Quitting with q asks if there are tags to lose, and
-  Ctrl-C never does. Nothing is saved.
+- Opening the egg is final, so it asks first. Quitting with q saves first, and asks only if that
+  fails and there are tags to lose. It never asks in the comparison, and nor does Ctrl-C.
+- A dig that I change and then change back is still a dig. Starting an egg or discarding its dig
+  doesn't move it on the shelf, and setting the clock back doesn't bury what I play next.
+- A game is in its egg until it quits or starts another, so through the comparison too. A random egg
+  is never one that's in use.
+- On the shelf, x does nothing to a row with no dig. It finds that an egg is in use once I say yes,
+  and if it can't discard the dig, the shelf says "Not saved". The list is read again after each.
+- "Not saved" also shows while a slow disk is a second behind, and from the start if the egg's save
+  can't be read or the egg can't be marked as in use. If it's still so when the game ends, it's
+  printed on standard error, and the exit status is as usual.
+- A save that fails is tried again until it works or I leave the egg.
+- A dig couldn't happen unless my dots lead through the hollows from the start to the probe, each
+  tag is on bone beside a dot, and some move leaves the probe facing that way there. A save for
+  another egg is damaged too.
+- A damaged save takes the egg's best score with it. The help doesn't come up over "Save was
+  damaged", even if the shelf is empty.
 - In the comparison, a letter is written at the middle one of its tags, and at the middle of each
   bone that the list gives it to. It looks as it does in the list, and keeps to that cell as the
   pictures turn. On one character, a × hides any letter, and a letter hides those later in the
   alphabet. A and N share a color, as do B and O and so on. The panel's sketch has no letters.
 - On a small terminal, the list of bones gets its room before the two skeletons do.
 - Alt with a key counts as Esc and then that key, since a terminal sends the same for both.
-- An egg's number is from 0 to 4,294,967,295, and a random one is below 100,000. Numbered eggs
-  stay as they are from one version to the next.
+- An egg's number is from 0 to 4,294,967,295, and a random one is below 100,000 until the shelf has
+  that many. Numbered eggs stay as they are from one version to the next.

@@ -1,7 +1,8 @@
 // The exploration of one egg. This module knows nothing about the screen or the keys.
-import ./block { Cell, Material }
+import ./block { Block, Cell, Material }
 import ./egg { Egg }
-import ./regions { are_joined, one_step_joins, share_face }
+import ./fossil { Fossil }
+import ./regions { are_joined, neighbors, one_step_joins, share_face }
 import ./section { Direction, Offset, Section }
 import ./tags { Letter, Tags, first_unused, letter_count }
 
@@ -42,6 +43,75 @@ pub fn Game.new(take egg: Egg) -> Game {
 
   start = egg.fossil.start
   Game { egg: Frozen.of(egg), probe: start, trail: Set.of([start]) }
+}
+
+// All that playing changes. Until `Game.resume` has checked one, it may hold anything.
+pub data Dig {
+  probe: Cell,
+  direction: Direction,
+  heading: Heading,
+  // In the order in which the probe first came to them.
+  trail: List<Cell>,
+  tags: Tags,
+  letter: Letter,
+}
+
+pub fn Game.dig(self) -> Dig {
+  Dig {
+    probe: @probe,
+    direction: @direction,
+    heading: @heading,
+    trail: @trail.keys(),
+    tags: @tags,
+    letter: @letter,
+  }
+}
+
+// Returns none if no run of keys could leave this dig in this egg.
+pub fn Game.resume(egg: Frozen<Egg>, dig: Dig) -> Game? {
+  block = egg.fossil.block
+  trail = try walked(egg.fossil, dig.trail)
+  if not trail.has(dig.probe) { return none }
+  for cell, _ in dig.tags {
+    if block.at(cell) is not :bone or not is_beside(trail, cell) { return none }
+  }
+
+  is_as_it_began = trail.size == 1 and dig.tags.is_empty() and dig.heading is :right
+  if not is_as_it_began and not could_face(block, trail, dig.probe, dig.heading) { return none }
+  Game {
+    egg,
+    probe: dig.probe,
+    direction: dig.direction,
+    heading: dig.heading,
+    trail,
+    tags: dig.tags,
+    letter: dig.letter,
+  }
+}
+
+// Returns none unless the cells are different hollows, of which the first is the start, and each
+// other is beside an earlier one.
+fn walked(fossil: Fossil, cells: [Cell]) -> Set<Cell>? {
+  var trail = Set<Cell>()
+  for index, cell in cells {
+    if fossil.block.at(cell) is not :hollow or trail.has(cell) { return none }
+    if not (if index == 0 { cell == fossil.start } else { is_beside(trail, cell) }) { return none }
+    trail.add(cell)
+  }
+
+  trail
+}
+
+fn is_beside(trail: Set<Cell>, cell: Cell) -> Bool { neighbors(cell).any(near => trail.has(near)) }
+
+// In one of the slices, the probe either came from behind or couldn't go ahead.
+fn could_face(block: Block, trail: Set<Cell>, probe: Cell, heading: Heading) -> Bool {
+  Direction.all.any(direction => {
+    section = Section { center: probe, direction }
+    ahead = section.cell_at(Offset { right: heading.columns, down: heading.rows })
+    behind = section.cell_at(Offset { right: -heading.columns, down: -heading.rows })
+    block.at(ahead) is not :hollow or trail.has(behind)
+  })
 }
 
 pub fn Game.material_at(self, cell: Cell) -> Material { @egg.fossil.block.at(cell) }

@@ -1,3 +1,4 @@
+import random
 import ./drawings { cell, egg_of }
 
 test "the probe moves through hollows, and only turns toward stone or bone" {
@@ -58,4 +59,54 @@ test "the letters go around, and the current one stays when all are in use" {
   game.shift_letter(3)
   game.take_unused_letter()
   expect Set.of(game.tags.values()).size == 26 and game.letter == 2
+}
+
+test "a dig comes back as it was, after any play" (seed: u32) {
+  var game = Game.new(egg_of(["..../...B/B..#", ".B../B.B./#B.#", "#..B/B.../##B#"]))
+  var rng = random.new(seed)
+  for _ in 0..60 {
+    back = Game.resume(game.egg, game.dig()) else panic("a real dig was refused")
+    expect back == game and back.tags.keys() == game.tags.keys()
+    match rng.below(5) {
+      0 => game.swing_to(Direction.all[rng.below(3)])
+      1 => game.toggle_tag()
+      2 => game.shift_letter(1)
+      else => game.step(Heading.all[rng.below(4)])
+    }
+  }
+}
+
+test "a dig that couldn't happen is refused" {
+  var game = Game.new(egg_of(["....B/B...#/#...#", "#..../#...#/#...#"]))
+  for heading in [Heading.right, :right] { game.step(heading) }
+  dig = game.dig()
+  far = cell(Int.max_value(), Int.min_value())
+  expect Game.resume(game.egg, dig) is not none
+  expect Game.resume(
+    game.egg,
+    each(
+      Dig { ..dig, probe: cell(2, 0, 5), trail: dig.trail + [cell(2, 0, 5)] },
+      Dig { ..dig, probe: cell(3, 0) },
+      Dig { ..dig, probe: far },
+      Dig { ..dig, trail: [] },
+      Dig { ..dig, trail: [cell(1, 0), cell(2, 0)] },
+      Dig { ..dig, trail: dig.trail + [cell(1, 0)] },
+      Dig { ..dig, trail: dig.trail + [cell(2, 2)] },
+      Dig { ..dig, trail: dig.trail + [cell(2, -1)] },
+      Dig { ..dig, trail: dig.trail + [far] },
+      Dig { ..dig, tags: Map.of_pairs([(cell(1, 0), 0)]) },
+      Dig { ..dig, tags: Map.of_pairs([(cell(4, 0), 0)]) },
+      Dig { ..dig, tags: Map.of_pairs([(far, 0)]) },
+    ),
+  ) is none
+}
+
+test "in the open, the probe can only face the way that it came, or the way that it began" {
+  game = Game.new(Egg.new(2))
+  heading = each(Heading.all)
+  expect (Game.resume(game.egg, Dig { ..game.dig(), heading }) is not none) == (heading is :right)
+
+  var moved = copy game
+  moved.step(:up)
+  expect (Game.resume(game.egg, Dig { ..moved.dig(), heading }) is not none) == (heading is :up)
 }

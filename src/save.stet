@@ -1,0 +1,58 @@
+// What's kept of one egg, and how that's written as bytes.
+import bytes { Bytes }
+import crc
+import ./egg { EggNumber }
+import ./game { Dig }
+
+pub type Score = Int where 0 <= it <= 100
+
+// The dig and the best score share a file, so that opening an egg changes both or neither.
+pub data Save {
+  egg: EggNumber,
+  dig: Dig? = none,
+  best: Score? = none,
+  // When the dig was last changed or opened.
+  played: Moment = Moment.epoch(),
+}
+
+Save is Bytes { is_saved = true }
+
+pub type Change = dug(Dig) | opened(Score) | discarded
+
+pub fn Save.after(self, change: Change, now: Moment) -> Save {
+  claim result.egg == @egg
+  claim if change is :dug(dig) { identical(result.dig, some(dig)) } else { result.dig is none }
+
+  // The best score never goes down, and only a score that was earned takes its place.
+  claim if @best is some(best) { result.best is some(kept) and kept >= best }
+  claim if change is :opened(score) {
+    result.best is some(kept) and kept >= score and (kept == score or kept == @best)
+  } else {
+    result.best == @best
+  }
+
+  match change {
+    :dug(dig) => Save { ..self, dig, played: now }
+    :opened(score) => Save { ..self, dig: none, best: max(@best else score, score), played: now }
+    :discarded => Save { ..self, dig: none }
+  }
+}
+
+const checksum_size = 4
+
+// A checksum follows the save, since a garbled one might otherwise pass for another real dig.
+pub fn Save.encode(self) -> List<u8> {
+  var contents = bytes.encode(self)
+  checksum = crc.crc32(0, contents)
+  contents.put_be32(checksum)
+  contents
+}
+
+// Returns none if the contents are garbled or cut short, or belong to another egg.
+pub fn Save.decode(egg: EggNumber, contents: [u8]) -> Save? {
+  end = contents.size - checksum_size
+  checksum = try contents.be32(end)
+  if checksum != crc.crc32(0, contents[..end]) { return none }
+  save = try bytes.try_decode<Save>(contents[..end])
+  if save.egg == egg { save } else { none }
+}

@@ -1,0 +1,85 @@
+// The folder of saves. Egg 2 has egg-2.save, and egg-2.lock for the game that's in it.
+import io
+import settings
+import ./block { cell_count }
+import ./egg { EggNumber }
+import ./save { Save }
+
+fn location() -> Path {
+  settings.path("ONE_SLICE_DIR")
+    else settings.path("HOME/.one-slice")
+    else fail settings.invalid("HOME", "it isn't set")
+}
+
+fn save_path(egg: EggNumber) -> Path { "{location()}/egg-{egg}.save" }
+fn lock_path(egg: EggNumber) -> Path { "{location()}/egg-{egg}.lock" }
+
+// A real save is far smaller, even with a dot or a tag on every cell.
+const max_save_bytes = 64 * cell_count
+
+pub type Stored = nothing | damaged | found(Save)
+
+// Fails if the file can't be read, which doesn't show that it's damaged.
+pub fn read(egg: EggNumber) -> Stored {
+  contents = io.read(save_path(egg), max_save_bytes) catch io.Error(e) {
+    if e.reason is :missing { return :nothing }
+    if e.reason is :too_large | :is_folder | :not_file { return :damaged }
+    fail e
+  }
+
+  :found(Save.decode(egg, contents) else return :damaged)
+}
+
+pub data InUse { egg: EggNumber }
+
+pub InUse is Shown {
+  fn text(self) -> LogLine { "Egg {@egg} is in use" }
+}
+
+// Only this can change an egg's save. The system releases it when the game ends, however it does.
+pub type Lock { egg: EggNumber, file: io.File }
+
+// A game that was stopped just now may need this long to let go of its egg.
+const lock_wait = 200ms
+
+pub fn lock(egg: EggNumber) -> Lock {
+  file = io.open_to_write(lock_path(egg), durable: false) catch io.Error { reason: :missing, .. } {
+    io.make_folders(location())
+    io.open_to_write(lock_path(egg), durable: false)
+  }
+
+  file.lock(lock_wait) catch io.Error { reason: :busy, .. } { fail InUse { egg } }
+  Lock { egg, file }
+}
+
+// A lock keeps nobody out once its file has been removed, as it is if the folder is.
+pub fn Lock.is_held(self) -> Bool {
+  io.stat(lock_path(@egg)) is some(named) and named.is_same_file(@file.stat())
+}
+
+// If this fails or the game is killed, the file is still whole.
+pub fn Lock.write(self, save: Save) {
+  require save.egg == @egg
+
+  if save.dig is none and save.best is none {
+    io.remove(save_path(@egg))
+  } else {
+    io.save(save_path(@egg), save.encode())
+  }
+}
+
+// Gives the save the first free name of egg-2.damaged-1, egg-2.damaged-2 and so on.
+pub fn Lock.set_aside(self) {
+  var count = 0
+  loop {
+    count += 1
+    io.rename_new(
+      save_path(@egg),
+      "{location()}/egg-{@egg}.damaged-{count}",
+    ) catch io.Error { reason: :exists, .. } {
+      continue
+    }
+
+    return
+  }
+}

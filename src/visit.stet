@@ -1,0 +1,98 @@
+// One game's stay in one egg, which it has to itself and keeps saved.
+import ./egg { Egg, EggNumber }
+import ./folder { InUse, Lock, Stored }
+import ./game { Game }
+import ./save { Change, Save }
+
+pub type Visit {
+  egg: Frozen<Egg>,
+  // The game goes on without one if the folder can't be used.
+  lock: Lock?,
+  // What this game last read or wrote.
+  saved: Save,
+  // Whether the file has been read under this lock, so that it holds nothing that's unknown here.
+  pub readonly is_in_step: Bool = false,
+}
+
+pub data Start { game: Game, was_damaged: Bool = false }
+
+// Fails only if the egg is in use. Whatever else is wrong, there's a game to play.
+pub fn Visit.begin(number: EggNumber) -> (Visit, Start) fails InUse {
+  lock = some(folder.lock(number)) catch e {
+    if e is InUse(in_use) { fail in_use }
+    none
+  }
+
+  var start = Start { game: Game.new(Egg.new(number)) }
+  var visit = Visit { egg: start.game.egg, lock, saved: Save { egg: number } }
+  {
+    match read_playable(visit.egg) {
+      :nothing => {}
+      :damaged => {
+        start.was_damaged = true
+        if visit.lock is some(held) { held.set_aside() }
+      }
+      :found(save) => {
+        visit.saved = save
+        if save.dig is some(dig) {
+          start.game = Game.resume(visit.egg, dig) else panic("the dig was found playable")
+        }
+      }
+    }
+
+    visit.is_in_step = visit.lock is not none
+  } catch _ {}  // The first save tries again.
+
+  (visit, start)
+}
+
+// A save is damaged too if its dig couldn't happen in this egg.
+fn read_playable(egg: Frozen<Egg>) -> Stored {
+  stored = folder.read(egg.number)
+  if stored is :found(save) and save.dig is some(dig) and Game.resume(egg, dig) is none {
+    return :damaged
+  }
+
+  stored
+}
+
+// The file has a dig that this game hasn't seen, or no longer has the one that it carried on with.
+pub data Conflict {}
+
+pub fn Visit.save(edit self, change: Change, now: Moment) {
+  if not (@lock is some(held) and held.is_held()) {
+    (@lock, @is_in_step) = (none, false)
+    @lock = folder.lock(@egg.number)
+  }
+
+  lock = @lock else panic("it was just taken")
+  if not @is_in_step {
+    match read_playable(@egg) {
+      :nothing => {}
+      :damaged => lock.set_aside()
+      :found(save) => @saved = caught_up(@saved, save) else fail Conflict {}
+    }
+
+    @is_in_step = true
+  }
+
+  next = @saved.after(change, now)
+  lock.write(next)
+  @saved = next
+}
+
+// What to build on when the file may have changed. Returns none if writing over it would lose a dig
+// or bring back one that was opened.
+fn caught_up(known: Save, found: Save) -> Save? {
+  claim (result is none) == (found.dig != known.dig)
+  claim if result is some(save) and found.best is some(best) {
+    save.best is some(kept) and kept >= best
+  }
+
+  if found.dig != known.dig { return none }
+  if known.best is some(best) {
+    Save { ..found, best: max(found.best else best, best) }
+  } else {
+    found
+  }
+}

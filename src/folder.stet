@@ -11,7 +11,8 @@ fn location() -> Path {
     else fail settings.invalid("HOME", "it isn't set")
 }
 
-fn save_path(egg: EggNumber) -> Path { "{location()}/egg-{egg}.save" }
+fn save_name(egg: EggNumber) -> Text { "egg-{egg}.save" }
+fn save_path(egg: EggNumber) -> Path { "{location()}/{save_name(egg)}" }
 fn lock_path(egg: EggNumber) -> Path { "{location()}/egg-{egg}.lock" }
 
 // A real save is far smaller, even with a dot or a tag on every cell.
@@ -28,6 +29,18 @@ pub fn read(egg: EggNumber) -> Stored {
   }
 
   :found(Save.decode(egg, contents) else return :damaged)
+}
+
+// The saves that can be read, whatever is wrong with any others.
+pub fn read_all() -> List<Save> {
+  names = io.list_names(location()) catch _ { return [] }
+  names.filter_map(name => {
+    number = try (try (try name.strip_prefix("egg-")).strip_suffix(".save")).to_int()
+    egg = try EggNumber.of(number)
+    if name != save_name(egg) { return none }  // It's a stray, such as egg-02.save.
+    :found(save) = (read(egg) catch _ { return none }) else return none
+    save
+  })
 }
 
 pub data InUse { egg: EggNumber }

@@ -10,6 +10,8 @@ pub type Visit {
   lock: Lock?,
   // What this game last read or wrote.
   saved: Save,
+  // The latest time that this game has seen on any save. Its own are later, even if the clock isn't.
+  latest: Moment,
   // Whether the file has been read under this lock, so that it holds nothing that's unknown here.
   pub readonly is_in_step: Bool = false,
 }
@@ -24,7 +26,8 @@ pub fn Visit.begin(number: EggNumber) -> (Visit, Start) fails InUse {
   }
 
   var start = Start { game: Game.new(Egg.new(number)) }
-  var visit = Visit { egg: start.game.egg, lock, saved: Save { egg: number } }
+  latest = folder.read_all().map(save => save.played).max() else Moment.epoch()
+  var visit = Visit { egg: start.game.egg, lock, saved: Save { egg: number }, latest }
   {
     match read_playable(visit.egg) {
       :nothing => {}
@@ -76,7 +79,8 @@ pub fn Visit.save(edit self, change: Change, now: Moment) {
     @is_in_step = true
   }
 
-  next = @saved.after(change, now)
+  @latest = max(now, @latest + 1us)
+  next = @saved.after(change, @latest)
   lock.write(next)
   @saved = next
 }

@@ -1,0 +1,21 @@
+// The list of eggs that have a dig or a best score.
+import ./egg { EggNumber }
+import ./save { Save, Score }
+
+// `tag_count` is none if there's no dig.
+pub data Row { egg: EggNumber, tag_count: Size?, best: Score? }
+
+// The egg that was played last comes first.
+pub fn rows_of(saves: [Save]) -> List<Row> {
+  saves
+    .filter(save => save.dig is not none or save.best is not none)
+    .sorted_by(save => (-save.played.micros(), save.egg))
+    .map(save => Row { egg: save.egg, tag_count: save.dig?.tags.size, best: save.best })
+}
+
+pub fn Row.text(self) -> Text {
+  var text = "Egg {@egg}"
+  if @tag_count is some(count) { text.add("  {count.with_noun("tag", "tags")}") }
+  if @best is some(best) { text.add("  best {best}") }
+  text
+}

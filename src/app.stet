@@ -1,6 +1,8 @@
 // The state of the interface.
-import ./egg { Egg, EggNumber }
+import ./egg { EggNumber }
+import ./folder { InUse }
 import ./game { Game, Heading }
+import ./keeper { Saves }
 import ./section { Direction }
 import ./swing { Pose, Swing, at_rest }
 import ./verdict { Verdict, judge }
@@ -12,7 +14,14 @@ pub type Screen = help | exploring | confirming_finish | confirming_quit | compa
 
 pub data App { game: Game, screen: Screen = :exploring, swing: Swing? = none }
 
-pub fn App.new(number: EggNumber) -> App { App { game: Game.new(Egg.new(number)) } }
+// Carries on with the egg's dig, if it has one.
+pub fn App.enter(egg: EggNumber) -> App {
+  match Saves.enter(egg) {
+    :entered(start) => App { game: start.game }
+    :in_use => fail InUse { egg }
+    :timed_out | :canceled | :malformed => fail NoAnswer {}
+  }
+}
 
 // The slice changes at once, and the animation only follows it, so no key has to wait.
 pub fn App.swing_to(edit self, direction: Direction, now: Duration) {
@@ -31,9 +40,14 @@ pub fn App.step(edit self, heading: Heading) {
 
 pub fn App.pose(self, now: Duration) -> Pose { @swing?.pose(now) else at_rest(@game.direction) }
 
+// The real skeleton isn't shown until the dig's end has been saved, or that has failed.
 pub fn App.finish(edit self) {
-  @screen = :comparing(judge(@game.egg.value, @game.tags), Turn {})
+  verdict = judge(@game.egg.value, @game.tags)
+  Saves.record(:opened(verdict.score()))
+  if Saves.flush() is :tried { @screen = :comparing(verdict, Turn {}) }
 }
 
 // The first egg comes after the last.
-pub fn App.start_next_egg(edit self) { self = App.new(@game.egg.number +% 1) }
+pub fn App.start_next_egg(edit self) {
+  self = App.enter(@game.egg.number +% 1) catch _ { return }
+}

@@ -4,10 +4,14 @@
 import cli
 import io
 import screen_io { ScreenIo }
+import tasks
 import terminal
 import extra/term_ui as ui
+import server/mailbox
 import ./app { App }
 import ./egg { EggNumber }
+import ./folder { InUse }
+import ./keeper { Keeper, Saves }
 import ./view
 
 // Explores a fossil egg, one slice at a time.
@@ -20,14 +24,10 @@ Options is cli.Cli { egg as "EGG" }
 // How long the program has to finish after a signal such as SIGTERM.
 const time_to_stop = 5s
 
-// Takes over the terminal, runs the view until it ends, and then puts the terminal back.
-fn run_on_screen(edit app: App) -> ui.Ending {
+// Takes over the terminal, plays until the game ends, and then puts the terminal back.
+fn run_on_screen(egg: EggNumber?) -> ui.Ending {
   (ending, received) = terminal.full_screen(time_to_stop, screen => with ScreenIo = screen.io() {
-    ui.run(
-      edit app,
-      ui.Options { uses_mouse: false, uses_alt: false },
-      (edit draft, edit provider) => with ui.View = edit provider { view.show(edit draft) },
-    )
+    play(egg) catch NoAnswer(_) { :interrupted }
   })
 
   // If a signal stopped the program, it exits by that signal once main has returned.
@@ -35,13 +35,39 @@ fn run_on_screen(edit app: App) -> ui.Ending {
   ending
 }
 
+fn play(egg: EggNumber?) -> ui.Ending {
+  var app = App { ..App.enter(egg else random_egg_number()), screen: :help }
+  ending = ui.run(
+    edit app,
+    ui.Options { uses_mouse: false, uses_alt: false },
+    (edit draft, edit provider) => with ui.View = edit provider { view.show(edit draft) },
+  )
+
+  _ = as_cleanup(() => Saves.flush())
+  ending
+}
+
 // A short number is easy to pass on to a friend.
 fn random_egg_number() -> EggNumber { u32(Random.below(100_000)) }
 
+// This is asked before the terminal is taken over. The egg is only entered after that, since a
+// damaged save mustn't be set aside unless the panel can say so.
+fn check_free(egg: EggNumber) fails InUse {
+  _ = folder.lock(egg) catch e {
+    if e is InUse(in_use) { fail in_use }
+    return
+  }
+}
+
 fn main() -> u8 {
   options = cli.read<Options>("one-slice") catch e { return cli.report(e) }
-  var app = App { ..App.new(options.egg else random_egg_number()), screen: :help }
-  ending = run_on_screen(edit app) catch e {
+  ending = {
+    if options.egg is some(egg) { check_free(egg) }
+    with keeper.Requests = mailbox.new(), Saves = Keeper {} {
+      tasks.cancel_when(() => run_on_screen(options.egg), keeper.run)
+    }
+  } catch e {
+    if e is InUse(in_use) { return io.report(1, "{in_use}") }
     return io.report(1, "one-slice: can't use the terminal: {e}")
   }
 

@@ -5,6 +5,7 @@ import ./app { App }
 import ./echo
 import ./game { Game, Heading }
 import ./help_view
+import ./keeper { Saves }
 import ./palette { accent, muted }
 import ./section { Direction }
 import ./sketch_view
@@ -48,8 +49,10 @@ fn exploration(app: App) {
 }
 
 fn handle_exploring(edit app: App) {
+  before = app.game.dig()
   handle_moves(edit app)
   handle_tagging(edit app.game)
+  if app.game.dig() != before { Saves.record(:dug(app.game.dig())) }
   if ui.is_pressed(:enter) { app.screen = :confirming_finish }
   if ui.is_pressed(:char('?')) { app.screen = :help }
   handle_quit(edit app)

@@ -3,14 +3,30 @@ import random
 import extra/tui { Frame }
 import ./app { Turn }
 import ./drawings { cell, characters_of, dots_of, egg_of }
+import ./egg { Egg, EggNumber }
 import ./model { Model, Press }
 import ./player { exposed_cells, go_to, perfect_keys, tag }
+import ./save { Change }
 import ./swing
+import ./visit { Start }
 
 const right = "\x1b[C"
 const down = "\x1b[B"
 const escape = "\x1b"
 const shift_tab = "\x1b[Z"
+
+// Every egg starts afresh. The real saves are tested in scenes.tests.
+shared type FakeSaves { changes: List<Change> = [] }
+
+FakeSaves is Saves {
+  fn enter(self, egg: EggNumber) -> Saves.enter { :entered(Start { game: App.new(egg).game }) }
+  fn record(edit self, take change: Change) { @changes.push(change) }
+  fn flush(self) -> Saves.flush { :tried }
+}
+
+with Saves = FakeSaves {}
+
+fn App.new(egg: EggNumber) -> App { App { game: Game.new(Egg.new(egg)) } }
 
 fn app_in(layers: [Str]) -> App { App { game: Game.new(egg_of(layers)) } }
 
@@ -299,6 +315,31 @@ test "the search goes on unless finishing is confirmed" {
   expect press(edit app, " \r").text().contains("Open the egg?")
   _ = press(edit app, "\r {each("n", escape)}")
   expect app.screen is :exploring and app.game.tags.size == 1 and app.game.letter == 0
+}
+
+test "a key is saved if it changes the dig, and only then" {
+  (keys, count) = each(
+    ("d", 0),
+    ("1", 0),
+    ("n", 0),
+    ("??", 0),
+    ("\rn", 0),
+    ("w", 1),
+    ("2", 1),
+    (" ", 1),
+    ("]", 1),
+    ("][", 2),
+  )
+  var app = app_in([".B"])
+  _ = press(edit app, keys)
+  expect Saves.changes.size == count
+  if Saves.changes.last() is some(last) { expect last == :dug(app.game.dig()) }
+}
+
+test "the skeleton isn't shown if the game is stopped before the opening is saved" {
+  var app = app_in([".B"])
+  Saves.flush.answer_next(:canceled)
+  expect not press(edit app, " \ry").text().contains("The real one")
 }
 
 test "quitting asks first if there are tags to lose" {

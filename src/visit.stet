@@ -10,7 +10,8 @@ pub type Visit {
   lock: Lock?,
   // What this game last read or wrote.
   saved: Save,
-  // The latest time that this game has seen on any save. Its own are later, even if the clock isn't.
+  // The latest time that this game has seen on any save. Its own are later, even if the clock
+  // isn't.
   latest: Moment,
   // Whether the file has been read under this lock, so that it holds nothing that's unknown here.
   pub readonly is_in_step: Bool = false,

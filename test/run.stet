@@ -21,6 +21,7 @@ fn main() {
     rows: 24,
     columns: 80,
     input_permit: exec.any_input(),
+    settings: [exec.EnvVar { name: "ONE_SLICE_DIR", value: "digs" }],
   }
 
   :started(child) = exec.start("{program} 2", options) else panic("it didn't start")

@@ -12,12 +12,21 @@ pub data Turn { around: Int = 0, over: Int = 0 }
 
 pub type Screen = help | exploring | confirming_finish | confirming_quit | comparing(Verdict, Turn)
 
-pub data App { game: Game, screen: Screen = :exploring, swing: Swing? = none }
+pub data App {
+  game: Game,
+  screen: Screen = :exploring,
+  swing: Swing? = none,
+  // Why the egg started afresh, or why the next one couldn't be started.
+  notice: Text? = none,
+}
 
 // Carries on with the egg's dig, if it has one.
 pub fn App.enter(egg: EggNumber) -> App {
   match Saves.enter(egg) {
-    :entered(start) => App { game: start.game }
+    :entered(start) => App {
+      game: start.game,
+      notice: if start.was_damaged { "Save was damaged" } else { none },
+    }
     :in_use => fail InUse { egg }
     :timed_out | :canceled | :malformed => fail NoAnswer {}
   }
@@ -44,10 +53,13 @@ pub fn App.pose(self, now: Duration) -> Pose { @swing?.pose(now) else at_rest(@g
 pub fn App.finish(edit self) {
   verdict = judge(@game.egg.value, @game.tags)
   Saves.record(:opened(verdict.score()))
-  if Saves.flush() is :tried { @screen = :comparing(verdict, Turn {}) }
+  if Saves.flush() is :tried { (@screen, @notice) = (:comparing(verdict, Turn {}), none) }
 }
 
 // The first egg comes after the last.
 pub fn App.start_next_egg(edit self) {
-  self = App.enter(@game.egg.number +% 1) catch _ { return }
+  self = App.enter(@game.egg.number +% 1) catch e {
+    if e is InUse(in_use) { @notice = "{in_use}" }
+    return
+  }
 }

@@ -17,27 +17,61 @@ pub port Saves {
 
   // Waits until what was recorded has been saved, or saving it has failed.
   flush() within forever -> tried
+
+  // Whether the player should be told "Not saved".
+  is_failing() readonly -> Bool
 }
 
 // Keys that come in this time share a save.
 const save_delay = 200ms
 
+// The player is told of a change that's still unsaved at the first check after this long, which is
+// within a second.
+const overdue_after = 850ms
+const check_interval = 100ms
+
 const recorded = tasks.Notify.new()
 
-data Entry { change: Change, made: Moment }
+// Wakes when `Saves.is_failing` changes.
+pub const status_changed = tasks.Notify.new()
+
+// `since` is the time of the oldest unsaved change that this one stands for.
+data Entry { change: Change, made: Moment, since: MonotonicTime }
 
 // What isn't saved yet. Each change takes the place of all before it.
-type Backlog { waiting: Entry? = none, writing: Entry? = none }
+type Backlog { waiting: Entry? = none, writing: Entry? = none, has_failed: Bool = false }
 
-shared port Unsaved = Backlog { add, is_empty, begin_write, end_write, clear }
+shared port Unsaved = Backlog {
+  add,
+  is_empty,
+  is_failing,
+  begin_write,
+  end_write,
+  check_age,
+  set_failing,
+  clear,
+}
+
 default Unsaved = Backlog {}
 
 fn Backlog.add(edit self, take entry: Entry) {
-  @waiting = entry
+  @waiting = Entry { ..entry, since: @waiting?.since else entry.since }
   recorded.wake_all()
 }
 
 fn Backlog.is_empty(self) -> Bool { @waiting is none and @writing is none }
+
+fn Backlog.is_failing(self) -> Bool { @has_failed }
+
+fn Backlog.set_failing(edit self, has_failed: Bool) {
+  if has_failed != @has_failed { status_changed.wake_all() }
+  @has_failed = has_failed
+}
+
+fn Backlog.check_age(edit self, now: MonotonicTime) {
+  since = @writing?.since else @waiting?.since else return
+  if now - since >= overdue_after { @set_failing(true) }
+}
 
 fn Backlog.begin_write(edit self) -> Entry? {
   if @waiting is not none { @writing = @waiting.take() }
@@ -47,6 +81,7 @@ fn Backlog.begin_write(edit self) -> Entry? {
 // A change that failed stays, to be tried again.
 fn Backlog.end_write(edit self, has_worked: Bool) {
   if has_worked { @writing = none }
+  @set_failing(not has_worked)
 }
 
 fn Backlog.clear(edit self) { (@waiting, @writing) = (none, none) }
@@ -64,6 +99,7 @@ fn serve() {
     :enter(egg) = request else return :done
     (next, start) = Visit.begin(egg) catch InUse(_) { return :in_use }
     Unsaved.clear()
+    if not next.is_in_step { Unsaved.set_failing(true) }
     current = next
     :entered(start)
   })
@@ -81,6 +117,13 @@ fn autosave() {
   }
 }
 
+// A disk that's slow or stuck loses changes just as one that fails does.
+fn watch() {
+  while recorded.wait_until(() => not Unsaved.is_empty()) and tasks.sleep(check_interval) is :woke {
+    Unsaved.check_age(Clock.monotonic())
+  }
+}
+
 pub data Keeper {}
 
 pub Keeper is Saves {
@@ -92,13 +135,17 @@ pub Keeper is Saves {
     }
   }
 
-  fn record(self, take change: Change) { Unsaved.add(Entry { change, made: Clock.now() }) }
+  fn record(self, take change: Change) {
+    Unsaved.add(Entry { change, made: Clock.now(), since: Clock.monotonic() })
+  }
 
   fn flush(self) -> Saves.flush {
     _ = mailbox.call(Requests, :save) catch _ { return :canceled }
     :tried
   }
+
+  fn is_failing(self) -> Bool { Unsaved.is_failing() }
 }
 
 // A Keeper only works while this is running, which it does until it's canceled.
-pub fn run() { _ = tasks.all(serve, autosave) }
+pub fn run() { _ = tasks.all(serve, autosave, watch) }

@@ -39,11 +39,11 @@ fn play(egg: EggNumber?) -> ui.Ending {
   var app = App { ..App.enter(egg else random_egg_number()), screen: :help }
   ending = ui.run(
     edit app,
-    ui.Options { uses_mouse: false, uses_alt: false },
+    ui.Options { uses_mouse: false, uses_alt: false, redraw_on: keeper.status_changed },
     (edit draft, edit provider) => with ui.View = edit provider { view.show(edit draft) },
   )
 
-  _ = as_cleanup(() => Saves.flush())
+  if as_cleanup(() => Saves.flush()) is not :tried or Saves.is_failing() { Log.line("Not saved") }
   ending
 }
 

@@ -4,6 +4,7 @@ import ./tags { Letter }
 
 pub const accent = Style { color: :yellow, bold: true }
 pub const muted = Style { dim: true }
+pub const warning = Style { color: :red, bold: true }
 
 // Hollows and pictures have this background, since the terminal's own may be light.
 pub const darkness: Color = :rgb(10, 8, 12)

@@ -1,6 +1,9 @@
 // These tests run whole games, side by side and one after another, on a simulated machine.
 import extra/tui
-import server/scenarios { HostProcess, becomes_true, run_command, start_command, wait }
+import server/scenarios {
+  HostProcess, becomes_true, run_command, start_command, wait, read_file, read_file_bytes,
+  write_file, set_disk_fault,
+}
 import ./main
 
 with scenarios
@@ -28,8 +31,8 @@ fn start(egg: Str, expected: Str = "q quit") -> HostProcess {
 }
 
 fn quit(game: HostProcess) {
-  game.type_text("\x03")
-  expect game.wait_for_exit(1s) == 130
+  game.type_text("q")
+  expect game.wait_for_exit(1s) == 0
 }
 
 const first_keys = "aaw3ddddddw n"
@@ -54,7 +57,8 @@ test "a dig comes back as it was, however the game ended" {
   with_folder(() => {
     game = first_dig()
     before = screen(game)
-    match each("Ctrl-C", "term", "hup", "closed", "kill") {
+    match each("q", "Ctrl-C", "term", "hup", "closed", "kill") {
+      "q" => quit(game)
       "Ctrl-C" => game.type_text("\x03")
       "term" => game.signal(:term)
       "hup" => game.signal(:hup)
@@ -80,5 +84,89 @@ test "an egg that's in use can't be started, until its game is killed" {
     expect second.exit_code == 1 and second.stderr == "Egg 2 is in use\n" and second.stdout == ""
     game.signal(:kill)
     quit(start("2"))
+  })
+}
+
+test "n stays in the comparison while the next egg is in use" {
+  with_folder(() => {
+    first = first_dig()
+    second = start("1")
+    press(second, " \ry", "Egg 1 held")
+    press(second, "n", "Egg 2 is in use")
+    expect screen(second).contains("Egg 1 held") and run_command("1").exit_code == 1
+    wait(1s)
+    first.signal(:kill)
+    press(second, "n", "Your skeleton")
+    expect_first_dig(second)
+    expect not screen(second).contains("in use")
+    quit(start("1"))
+  })
+}
+
+test "if the folder is a file, the game says so, plays on and asks before quitting" {
+  with_folder(() => {
+    write_file("digs", "my letter")
+    game = first_dig()
+    press(game, "", "Not saved")
+    press(game, "q", "Your tags will be lost")
+    press(game, "n\ry", "Egg 2 held")
+    expect screen(game).contains("Not saved")
+    quit(game)
+    expect read_file("digs") == "my letter"
+  })
+}
+
+test "a full or slow disk is reported within a second, until a save works with no more keys" {
+  with_folder(() => {
+    game = start("2")
+    press(game, " a", "x -1  y 0  z 0")
+    wait(1s)
+    good = read_file_bytes("digs/egg-2.save")
+    set_disk_fault(each(:full, :error, :slow(2s)))
+    press(game, "aw3ddddddw n", "Not saved")
+    expect screen(game).contains("x -2  y -1  z 6") and read_file_bytes("digs/egg-2.save") == good
+
+    set_disk_fault(:ok)
+    expect becomes_true(5s, () => not screen(game).contains("Not saved"))
+    game.signal(:kill)
+    again = start("2")
+    press(again, " ", "Space turns A into B")
+    expect_first_dig(again)
+  })
+}
+
+test "I'm told if the very last save fails" {
+  with_folder(() => {
+    game = start("2")
+    set_disk_fault(:full)
+    if each(true, false) {
+      press(game, " {first_keys}q", "Your tags will be lost")
+      game.type_text("y")
+    } else {
+      game.type_text(" {first_keys}\x03")
+    }
+
+    expect game.wait_for_exit(1s) is not none and game.stderr() == "Not saved\n"
+  })
+}
+
+test "a save that's cut short is set aside, and the panel says so until I change something" {
+  with_folder(() => {
+    quit(first_dig())
+    whole = read_file_bytes("digs/egg-2.save") else panic("there's no save")
+    cut = copy whole[..whole.size / 2]
+    write_file("digs/egg-2.save", cut)
+
+    // With no terminal there's no panel, so the save is left for a game that has one.
+    expect run_command("2").exit_code == 1 and read_file_bytes("digs/egg-2.save") == cut
+
+    game = start("2")
+    press(game, " ", "Save was damaged")
+    expect screen(game).contains("x 0  y 0  z 0") and screen(game).contains("Letter  A  0 tags")
+    expect read_file_bytes("digs/egg-2.damaged-1") == cut
+    wait(2s)
+    press(game, "1", "Save was damaged")
+    press(game, "d", "x 1  y 0  z 0")
+    expect not screen(game).contains("Save was damaged")
   })
 }

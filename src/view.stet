@@ -39,7 +39,7 @@ pub fn show(edit app: App) {
 fn exploration(app: App) {
   ui.row(height: :fill, () => {
     ui.canvas((edit frame) => slice_view.draw(edit frame, app.game, app.pose(ui.elapsed())))
-    ui.column(width: :fixed(panel_columns), padding: (1, 0), () => panel(app.game))
+    ui.column(width: :fixed(panel_columns), padding: (1, 0), () => panel(app.game, warnings(app)))
   })
 
   ui.label(
@@ -52,7 +52,11 @@ fn handle_exploring(edit app: App) {
   before = app.game.dig()
   handle_moves(edit app)
   handle_tagging(edit app.game)
-  if app.game.dig() != before { Saves.record(:dug(app.game.dig())) }
+  if app.game.dig() != before {
+    Saves.record(:dug(app.game.dig()))
+    app.notice = none
+  }
+
   if ui.is_pressed(:enter) { app.screen = :confirming_finish }
   if ui.is_pressed(:char('?')) { app.screen = :help }
   handle_quit(edit app)
@@ -60,8 +64,16 @@ fn handle_exploring(edit app: App) {
 
 fn handle_quit(edit app: App) {
   if ui.is_pressed(:char('q')) {
-    if app.game.tags.is_empty() { ui.quit() } else { app.screen = :confirming_quit }
+    is_saved = Saves.flush() is :tried and not Saves.is_failing()
+    if is_saved or app.game.tags.is_empty() { ui.quit() } else { app.screen = :confirming_quit }
   }
+}
+
+fn warnings(app: App) -> List<Text> {
+  var lines = List<Text>()
+  if Saves.is_failing() { lines.push("Not saved") }
+  if app.notice is some(notice) { lines.push(notice) }
+  lines
 }
 
 fn help(edit app: App) {
@@ -96,6 +108,7 @@ fn comparison(edit app: App) {
     }
   }
 
+  for warning in warnings(app) { ui.label(warning, style: palette.warning) }
   ui.label("arrows turn the skeletons  n next egg  q quit", style: muted)
   if ui.is_pressed(:char('n')) { app.start_next_egg() }
   if ui.is_pressed(:char('q')) { ui.quit() }
@@ -144,10 +157,11 @@ fn handle_tagging(edit game: Game) {
   if ui.is_pressed(:char(']')) { game.shift_letter(1) }
 }
 
-fn panel(game: Game) {
+fn panel(game: Game, warned: [Text]) {
   ui.label("ONE SLICE OF STONE", style: accent)
   ui.label("Egg {game.egg.number}", style: muted)
-  ui.label("")
+  for warning in warned { ui.label(warning, style: palette.warning) }
+  if warned.is_empty() { ui.label("") }
   ui.row(
     () => for direction in Direction.all {
       style = Style { reverse: direction == game.direction, dim: direction != game.direction }

@@ -16,12 +16,13 @@ const escape = "\x1b"
 const shift_tab = "\x1b[Z"
 
 // Every egg starts afresh. The real saves are tested in scenes.tests.
-shared type FakeSaves { changes: List<Change> = [] }
+shared type FakeSaves { changes: List<Change> = [], is_broken: Bool = false }
 
 FakeSaves is Saves {
   fn enter(self, egg: EggNumber) -> Saves.enter { :entered(Start { game: App.new(egg).game }) }
   fn record(edit self, take change: Change) { @changes.push(change) }
   fn flush(self) -> Saves.flush { :tried }
+  fn is_failing(self) -> Bool { @is_broken }
 }
 
 with Saves = FakeSaves {}
@@ -342,7 +343,15 @@ test "the skeleton isn't shown if the game is stopped before the opening is save
   expect not press(edit app, " \ry").text().contains("The real one")
 }
 
-test "quitting asks first if there are tags to lose" {
+test "quitting doesn't ask while saves work" {
+  var app = app_in([".B"]), session = ui.Session.new((80, 24))
+  session.send_keys(each("q", " q", " ?q"))
+  _ = render(edit session, edit app)
+  expect session.has_quit()
+}
+
+test "while saves fail, quitting asks first if there are tags to lose" {
+  Saves.is_broken = true
   (keys, has_quit) =
     each(("q", true), (" q", false), (" qn", false), (" qy", true), (" \ryq", true))
   var app = app_in([".B"]), session = ui.Session.new((80, 24))
@@ -398,6 +407,8 @@ test "the help fits the screen, and the key that closes it doesn't tag" {
 fn is_fixed(color: tui.Color) -> Bool { color is :rgb(_, _, _) | :numbered(16..=255) }
 
 test "on every screen, the theme chooses both a character's color and its background, or neither" {
+  Saves.is_broken = each(true, false)  // The question about quitting needs this.
+
   // This makes a correct match and a wrong one, and leaves a bone untagged.
   var app = app_in(["................/BBBBBBB#BBB####B"])
   screen = press(edit app, " dddddd dddd {each("", "?", "q", "\r", "\ry")}")
@@ -411,6 +422,7 @@ test "on every screen, the theme chooses both a character's color and its backgr
 }
 
 test "every screen can be drawn at any size" {
+  Saves.is_broken = true  // The question about quitting needs this.
   size = each((0, 0), (1, 1), (27, 3), (40, 12), (300, 90))
   var app = app_in([".B/.B"])
   for keys in [" s \t", "?", " q", "n\r", "y", "dddddddddsssssssss"] {
@@ -421,6 +433,7 @@ test "every screen can be drawn at any size" {
 }
 
 test "no run of keys panics" (choices: List<u8>, columns: u8, rows: u8) {
+  Saves.is_broken = columns % 2 == 0
   keys = "wasd123\t n[]?\ryq"
   var app = app_in(["..B./.#B./....", ".BB./.###/.B.."])
   var session = ui.Session.new((columns, rows % 64))

@@ -2,8 +2,9 @@
 import ./egg { EggNumber }
 import ./folder { InUse }
 import ./game { Game, Heading }
-import ./keeper { Saves }
+import ./keeper { Saves, read_shelf }
 import ./section { Direction }
+import ./shelf
 import ./swing { Pose, Swing, at_rest }
 import ./verdict { Verdict, judge }
 
@@ -30,6 +31,23 @@ pub fn App.enter(egg: EggNumber) -> App {
     :in_use => fail InUse { egg }
     :timed_out | :canceled | :malformed => fail NoAnswer {}
   }
+}
+
+// Starts an egg that's neither on the shelf nor in use.
+pub fn App.enter_random() -> App {
+  var taken = Set.of(read_shelf().map(row => row.egg))
+  loop {
+    egg = shelf.random_egg(taken)
+    return App.enter(egg) catch InUse(_) {
+      taken.add(egg)
+      continue
+    }
+  }
+}
+
+// A player with an empty shelf is new, unless it's empty because a save was damaged.
+pub fn App.welcome(edit self) {
+  if @notice is none and read_shelf().is_empty() { @screen = :help }
 }
 
 // The slice changes at once, and the animation only follows it, so no key has to wait.

@@ -28,5 +28,5 @@ pub fn show() {
       })
     }
   )
-  ui.label("Press Space to explore, or q to quit.", style: muted)
+  ui.label("Digs are saved as you play. Press Space to explore, or q to quit.", style: muted)
 }

@@ -4,11 +4,14 @@ import server/mailbox
 import ./egg { EggNumber }
 import ./folder { InUse }
 import ./save { Change }
+import ./shelf { Row }
 import ./visit { Start, Visit }
 
 // All that the interface knows of the folder. Any other answer than these means that the game is
 // being stopped.
 pub port Saves {
+  shelf() within forever -> rows(List<Row>)
+
   // Leaves the current egg for this one, unless it's in use.
   enter(egg: EggNumber) within forever -> entered(Start) | in_use
 
@@ -20,6 +23,11 @@ pub port Saves {
 
   // Whether the player should be told "Not saved".
   is_failing() readonly -> Bool
+}
+
+pub fn read_shelf() -> List<Row> {
+  :rows(rows) = Saves.shelf() else fail NoAnswer {}
+  rows
 }
 
 // Keys that come in this time share a save.
@@ -127,6 +135,8 @@ fn watch() {
 pub data Keeper {}
 
 pub Keeper is Saves {
+  fn shelf(self) -> Saves.shelf { :rows(shelf.rows_of(folder.read_all())) }
+
   fn enter(self, egg: EggNumber) -> Saves.enter {
     match (mailbox.call(Requests, :enter(egg)) catch _ { return :canceled }) {
       :entered(start) => :entered(start)

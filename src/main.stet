@@ -8,15 +8,14 @@ import tasks
 import terminal
 import extra/term_ui as ui
 import server/mailbox
-import ./app { App }
 import ./egg { EggNumber }
 import ./folder { InUse }
 import ./keeper { Keeper, Saves }
-import ./view
+import ./place { Place }
 
 // Explores a fossil egg, one slice at a time.
 data Options {
-  egg: EggNumber?,  // the number of the egg to play, in place of a random one
+  egg: EggNumber?,  // the number of the egg to play, in place of choosing from the shelf
 }
 
 Options is cli.Cli { egg as "EGG" }
@@ -36,19 +35,16 @@ fn run_on_screen(egg: EggNumber?) -> ui.Ending {
 }
 
 fn play(egg: EggNumber?) -> ui.Ending {
-  var app = App { ..App.enter(egg else random_egg_number()), screen: :help }
+  var place = Place.first(egg)
   ending = ui.run(
-    edit app,
+    edit place,
     ui.Options { uses_mouse: false, uses_alt: false, redraw_on: keeper.status_changed },
-    (edit draft, edit provider) => with ui.View = edit provider { view.show(edit draft) },
+    (edit draft, edit provider) => with ui.View = edit provider { draft.show() },
   )
 
   if as_cleanup(() => Saves.flush()) is not :tried or Saves.is_failing() { Log.line("Not saved") }
   ending
 }
-
-// A short number is easy to pass on to a friend.
-fn random_egg_number() -> EggNumber { u32(Random.below(100_000)) }
 
 // This is asked before the terminal is taken over. The egg is only entered after that, since a
 // damaged save mustn't be set aside unless the panel can say so.

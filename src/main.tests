@@ -60,8 +60,3 @@ test "an egg's number has to be in range" {
   Env.arguments = [each("-1", "4294967296", "big")]
   expect main() == 2
 }
-
-test "a random egg has a short number" {
-  numbers = List.filled_by(50, _ => random_egg_number())
-  expect numbers.all(number => number < 100_000) and Set.of(numbers).size > 1
-}

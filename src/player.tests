@@ -49,6 +49,12 @@ fn keys_to(egg: Egg, edit place: Place, goal: Cell) -> Text {
   panic("no keys lead to the bone")
 }
 
+// The keys that take a probe in any view from a hollow up to a cell of bone.
+pub fn keys_from(egg: Egg, from: Cell, goal: Cell) -> Text {
+  var place = Place { cell: from, view: '1' }
+  "1{keys_to(egg, edit place, goal)}"
+}
+
 // The keys that tag both ends of each bone, with a new letter for each.
 pub fn perfect_keys(egg: Egg) -> Text {
   var place = Place { cell: egg.fossil.start, view: '1' }, keys = ""

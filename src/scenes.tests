@@ -4,7 +4,11 @@ import server/scenarios {
   HostProcess, becomes_true, run_command, start_command, wait, read_file, read_file_bytes,
   write_file, set_disk_fault,
 }
+import ./drawings { cell }
+import ./egg { Egg }
 import ./main
+import ./player { keys_from }
+import ./save { Save }
 
 with scenarios
 
@@ -71,7 +75,6 @@ test "a dig comes back as it was, however the game ended" {
 
     expect game.wait_for_exit(1s) is not none
     again = start("2")
-    press(again, " ", "Space turns A into B")
     expect_first_dig(again)
     expect screen(again) == before
   })
@@ -90,11 +93,11 @@ test "an egg that's in use can't be started, until its game is killed" {
 test "n stays in the comparison while the next egg is in use" {
   with_folder(() => {
     first = first_dig()
+    wait(1s)
     second = start("1")
-    press(second, " \ry", "Egg 1 held")
+    press(second, "\ry", "Egg 1 held")
     press(second, "n", "Egg 2 is in use")
     expect screen(second).contains("Egg 1 held") and run_command("1").exit_code == 1
-    wait(1s)
     first.signal(:kill)
     press(second, "n", "Your skeleton")
     expect_first_dig(second)
@@ -130,7 +133,6 @@ test "a full or slow disk is reported within a second, until a save works with n
     expect becomes_true(5s, () => not screen(game).contains("Not saved"))
     game.signal(:kill)
     again = start("2")
-    press(again, " ", "Space turns A into B")
     expect_first_dig(again)
   })
 }
@@ -161,12 +163,121 @@ test "a save that's cut short is set aside, and the panel says so until I change
     expect run_command("2").exit_code == 1 and read_file_bytes("digs/egg-2.save") == cut
 
     game = start("2")
-    press(game, " ", "Save was damaged")
+    press(game, "", "Save was damaged")
     expect screen(game).contains("x 0  y 0  z 0") and screen(game).contains("Letter  A  0 tags")
     expect read_file_bytes("digs/egg-2.damaged-1") == cut
     wait(2s)
     press(game, "1", "Save was damaged")
     press(game, "d", "x 1  y 0  z 0")
     expect not screen(game).contains("Save was damaged")
+  })
+}
+
+// The rows of the shelf that's on the screen.
+fn rows(game: HostProcess) -> List<Text> {
+  screen(game)
+    .lines()
+    .filter(line => line.contains("Egg ") and not line.contains("in use"))
+    .map(line => "{line.trim_chars(ascii_set_where(c => c is ' ' | '>')).trim()}")
+}
+
+fn shelf_rows() -> List<Text> {
+  game = start("", "Your shelf")
+  listed = rows(game)
+  quit(game)
+  listed
+}
+
+fn step_right_in(egg: Str) {
+  game = start(egg)
+  press(game, "d", "x 1  y 0  z 0")
+  quit(game)
+}
+
+const down = "\x1b[B"
+
+test "the shelf has the eggs that I changed, the latest first, and Enter carries on" {
+  with_folder(() => {
+    quit(first_dig())
+    step_right_in("3")
+    for egg in ["4", "2"] { quit(start(egg)) }
+    game = start("", "Your shelf")
+    expect rows(game) == ["Egg 3  0 tags", "Egg 2  1 tag"]
+    press(game, "{down}\r", "Echo")
+    expect_first_dig(game)
+  })
+}
+
+test "with an empty shelf, a random egg starts with the help" {
+  with_folder(() => {
+    for _ in 0..2 { quit(start("", "Press Space to explore")) }
+  })
+}
+
+test "n on the shelf starts another egg, with no help" {
+  with_folder(() => {
+    quit(first_dig())
+    game = start("", "Your shelf")
+    press(game, "n", "x 0  y 0  z 0")
+    expect not screen(game).contains("Press Space")
+  })
+}
+
+// This goes on from the first dig to the other end of its rib, at (0, 8, 8).
+fn score_4() {
+  keys = keys_from(Egg.new(2), cell(-2, -1, 6), cell(0, 8, 8))
+  game = start("2")
+  press(game, "[{keys} \ry", "Score: 4 of 100")
+  game.signal(:kill)
+}
+
+test "opening ends the dig for good, and the best score stays" {
+  with_folder(() => {
+    quit(first_dig())
+    score_4()
+    expect shelf_rows() == ["Egg 2  best 4"]
+    game = start("2", "x 0  y 0  z 0")
+    press(game, "", "Letter  A  0 tags")
+    press(game, "\ry", "Score: 0 of 100")
+    quit(game)
+    expect shelf_rows() == ["Egg 2  best 4"]
+  })
+}
+
+test "n after a comparison carries on with the next egg's dig" {
+  with_folder(() => {
+    first = start("3")
+    press(first, " d", "x 1  y 0  z 0")
+    quit(first)
+    game = start("2")
+    press(game, "\ryn", "Egg 3")
+    expect screen(game).contains("x 1  y 0  z 0")
+    expect shelf_rows() == ["Egg 2  best 0", "Egg 3  0 tags"]
+  })
+}
+
+test "a damaged save leaves the rest of the shelf working" {
+  with_folder(() => {
+    quit(first_dig())
+    step_right_in("3")
+    whole = read_file_bytes("digs/egg-2.save") else panic("there's no save")
+    write_file("digs/egg-2.save", whole[..whole.size / 2])
+    expect shelf_rows() == ["Egg 3  0 tags"]
+    quit(start("2", "Save was damaged"))
+  })
+}
+
+test "the shelf scrolls" {
+  with_folder(() => {
+    for egg in 0..40 {
+      write_file("digs/egg-{egg}.save", Save { egg: u32(egg), best: 7 }.encode())
+    }
+
+    game = start("", "Egg 0  best 7")
+    expect not screen(game).contains("Egg 39")
+    press(game, down.repeat(39), "Egg 39  best 7")
+    expect not screen(game).contains("Egg 0 ") and screen(game).contains("q quit")
+    press(game, "\x1b[A\r", "Echo")
+    expect screen(game).contains("Egg 38")
   })
 }

@@ -13,6 +13,16 @@ pub fn rows_of(saves: [Save]) -> List<Row> {
     .map(save => Row { egg: save.egg, tag_count: save.dig?.tags.size, best: save.best })
 }
 
+// A short number is easy to pass on to a friend.
+pub fn random_egg(taken: Set<EggNumber>) -> EggNumber {
+  claim not taken.has(result)
+
+  loop {
+    egg = u32(Random.below(max(100_000, taken.size + 1)))
+    if not taken.has(egg) { return egg }
+  }
+}
+
 pub fn Row.text(self) -> Text {
   var text = "Egg {@egg}"
   if @tag_count is some(count) { text.add("  {count.with_noun("tag", "tags")}") }

@@ -45,3 +45,13 @@ test "damaged saves, unreadable ones and other files are left out" {
   Fs.denied = ["digs/egg-3.save"]
   expect listed() == ["Egg 2  best 4"]
 }
+
+test "a random egg has a short number" {
+  numbers = List.filled_by(50, _ => random_egg(Set()))
+  expect numbers.all(number => number < 100_000) and Set.of(numbers).size > 1
+}
+
+test "there's a random egg even if every short number is taken" {
+  set_time_limit(120s)
+  expect random_egg(Set.of(List.filled_by(100_000, number => u32(number)))) >= 100_000
+}

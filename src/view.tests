@@ -19,6 +19,7 @@ const shift_tab = "\x1b[Z"
 shared type FakeSaves { changes: List<Change> = [], is_broken: Bool = false }
 
 FakeSaves is Saves {
+  fn shelf(self) -> Saves.shelf { :rows([]) }
   fn enter(self, egg: EggNumber) -> Saves.enter { :entered(Start { game: App.new(egg).game }) }
   fn record(edit self, take change: Change) { @changes.push(change) }
   fn flush(self) -> Saves.flush { :tried }
@@ -398,7 +399,7 @@ test "the help fits the screen, and the key that closes it doesn't tag" {
   screen = press(edit app, "?").text()
   expect screen.contains("Your probe") and screen.contains("Press Space to explore")
   expect screen.contains("silent only when every bone has a tag") and not screen.contains("…")
-  expect screen.contains("less a point for each wrong match")
+  expect screen.contains("less a point for each wrong match") and screen.contains("Digs are saved")
   _ = press(edit app, each(" ", "\r", escape, "?"))
   expect app.screen is :exploring and app.game.tags.is_empty()
 }

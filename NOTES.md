@@ -49,7 +49,8 @@
 - A game is in its egg until it quits or starts another, so through the comparison too. A random egg
   is never one that's in use.
 - On the shelf, x does nothing to a row with no dig. It finds that an egg is in use once I say yes,
-  and if it can't discard the dig, the shelf says "Not saved". The list is read again after each.
+  and if it can't discard the dig, the shelf says "Not saved". The list shows what other games
+  have changed only after a discard, but Enter and x always act on the latest save.
 - "Not saved" also shows while a slow disk is a second behind, and from the start if the egg's save
   can't be read or the egg can't be marked as in use. If it's still so when the game ends, it's
   printed on standard error, and the exit status is as usual.

@@ -12,6 +12,8 @@ import ./visit { Start, Visit }
 pub port Saves {
   shelf() within forever -> rows(List<Row>)
 
+  discard(egg: EggNumber) within forever -> discarded | in_use | failed
+
   // Leaves the current egg for this one, unless it's in use.
   enter(egg: EggNumber) within forever -> entered(Start) | in_use
 
@@ -103,7 +105,7 @@ pub shared port Requests = mailbox.Mailbox<Request, Reply>
 fn serve() {
   var current: Visit? = none
   mailbox.serve(Requests, request => {
-    if edit current is some(visit) { save_backlog(edit visit) }
+    if edit current is some(stay) { save_backlog(edit stay) }
     :enter(egg) = request else return :done
     (next, start) = Visit.begin(egg) catch InUse(_) { return :in_use }
     Unsaved.clear()
@@ -113,9 +115,9 @@ fn serve() {
   })
 }
 
-fn save_backlog(edit visit: Visit) {
+fn save_backlog(edit current: Visit) {
   entry = Unsaved.begin_write() else return
-  visit.save(entry.change, entry.made) catch _ { return Unsaved.end_write(false) }
+  current.save(entry.change, entry.made) catch _ { return Unsaved.end_write(false) }
   Unsaved.end_write(true)
 }
 
@@ -136,6 +138,14 @@ pub data Keeper {}
 
 pub Keeper is Saves {
   fn shelf(self) -> Saves.shelf { :rows(shelf.rows_of(folder.read_all())) }
+
+  fn discard(self, egg: EggNumber) -> Saves.discard {
+    visit.discard(egg) catch e {
+      return if e is InUse(_) { :in_use } else { :failed }
+    }
+
+    :discarded
+  }
 
   fn enter(self, egg: EggNumber) -> Saves.enter {
     match (mailbox.call(Requests, :enter(egg)) catch _ { return :canceled }) {

@@ -281,3 +281,67 @@ test "the shelf scrolls" {
     expect screen(game).contains("Egg 38")
   })
 }
+
+// Presses x and answers, and waits for the question to go.
+fn discard(game: HostProcess, answer: Str = "y") {
+  press(game, "x", "Discard the dig")
+  game.type_text(answer)
+  expect becomes_true(1s, () => not screen(game).contains("Discard the dig"))
+}
+
+test "x discards a dig if I say yes, and keeps the best score" {
+  with_folder(() => {
+    quit(first_dig())
+    score_4()
+    again = start("2")
+    press(again, first_keys, "Space turns A into B")
+    quit(again)
+    step_right_in("3")
+
+    game = start("", "x discard")
+    discard(game, each("n", "\x1b"))
+    expect rows(game) == ["Egg 3  0 tags", "Egg 2  1 tag  best 4"] and shelf_rows() == rows(game)
+    discard(game)
+    discard(game)
+    expect rows(game) == ["Egg 2  best 4"] and shelf_rows() == rows(game)
+
+    // There's nothing left to ask about, so q is taken.
+    game.type_text("x")
+    quit(game)
+  })
+}
+
+test "discarding the last row starts a random egg" {
+  with_folder(() => {
+    quit(first_dig())
+    game = start("", "Your shelf")
+    press(game, "xy", "Press Space to explore")
+    expect read_file("digs/egg-2.save") is none
+  })
+}
+
+test "the shelf can't play or discard an egg that's in use, and then acts on its latest save" {
+  with_folder(() => {
+    first = first_dig()
+    wait(1s)
+    game = start("", "Your shelf")
+    press(game, each("\r", "xy"), "Egg 2 is in use")
+    expect rows(game) == ["Egg 2  1 tag"] and shelf_rows() == rows(game)
+
+    press(first, "\ry", "Score: 1 of 100")
+    quit(first)
+    discard(game)
+    expect rows(game) == ["Egg 2  best 1"] and not screen(game).contains("in use")
+  })
+}
+
+test "a dig that can't be discarded stays on the shelf" {
+  with_folder(() => {
+    write_file("digs/egg-2.save", Save { egg: 2, best: 4 }.encode())
+    step_right_in("2")
+    game = start("", "Your shelf")
+    set_disk_fault(:full)
+    press(game, "xy", "Not saved")
+    expect rows(game) == ["Egg 2  0 tags  best 4"] and shelf_rows() == rows(game)
+  })
+}

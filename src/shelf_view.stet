@@ -1,11 +1,20 @@
 // The screen on which the player chooses an egg.
 import extra/term_ui as ui
 import ./app { App }
+import ./egg { EggNumber }
 import ./folder { InUse }
+import ./keeper { Saves, read_shelf }
 import ./palette { accent, muted }
 import ./shelf { Row }
+import ./view { ask }
 
-pub data Shelf { rows: List<Row>, selected: Size = 0, notice: Text? = none }
+pub data Shelf {
+  rows: List<Row>,
+  selected: Size = 0,
+  // The egg whose dig the player is being asked about.
+  discarding: EggNumber? = none,
+  notice: Text? = none,
+}
 
 // Returns the egg to play, once there is one.
 pub fn show(edit shelf: Shelf) -> App? {
@@ -15,16 +24,39 @@ pub fn show(edit shelf: Shelf) -> App? {
   shelf.selected =
     ui.list("eggs", shelf.rows.size, shelf.selected, i => ui.label(shelf.rows[i].text()))
   ui.label(shelf.notice else "", style: palette.warning)
-  ui.label("up/down choose  Enter play  n random egg  q quit", style: muted)
-  if ui.is_pressed(:char('q')) { ui.quit() }
-  {
-    if ui.is_pressed(:char('n')) { return App.enter_random() }
-    if ui.is_pressed(:enter) and shelf.rows.get(shelf.selected) is some(row) {
-      return App.enter(row.egg)
-    }
-  } catch e {
+  ui.label("up/down choose  Enter play  x discard dig  n random egg  q quit", style: muted)
+  handle_keys(edit shelf) catch e {
     if e is InUse(in_use) { shelf.notice = "{in_use}" }
+    none
+  }
+}
+
+fn handle_keys(edit shelf: Shelf) -> App? {
+  if shelf.discarding is some(egg) {
+    is_confirmed = try ask("Discard the dig in egg {egg}?", "Any best score is kept.")
+    shelf.discarding = none
+    return if is_confirmed { discard(edit shelf, egg) } else { none }
   }
 
+  if ui.is_pressed(:char('q')) { ui.quit() }
+  if ui.is_pressed(:char('n')) { return App.enter_random() }
+  row = try shelf.rows.get(shelf.selected)
+  if ui.is_pressed(:enter) { return App.enter(row.egg) }
+  if ui.is_pressed(:char('x')) and row.tag_count is not none { shelf.discarding = row.egg }
   none
+}
+
+// Returns a random egg if that leaves the shelf empty.
+fn discard(edit shelf: Shelf, egg: EggNumber) -> App? {
+  match Saves.discard(egg) {
+    :discarded => (shelf.rows, shelf.notice) = (read_shelf(), none)
+    :in_use => fail InUse { egg }
+    :failed => shelf.notice = "Not saved"
+    :timed_out | :canceled | :malformed => fail NoAnswer {}
+  }
+
+  if not shelf.rows.is_empty() { return none }
+  var app = App.enter_random()
+  app.welcome()
+  app
 }

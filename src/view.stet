@@ -86,15 +86,22 @@ fn help(edit app: App) {
 
 // Returns true when the player says yes.
 fn confirm(edit app: App, question: Str, consequence: Str) -> Bool {
-  var is_confirmed = false
+  answer = ask(question, consequence)
+  if answer == false { app.screen = :exploring }
+  answer == true
+}
+
+// Returns none until the player says yes or no.
+pub fn ask(question: Str, consequence: Str) -> Bool? {
+  var answer: Bool? = none
   ui.dialog(question, question, width: :fixed(54), () => {
     ui.text(consequence)
-    is_confirmed = ui.is_pressed(:char('y'), help: "yes")
-    if ui.is_pressed(:char('n'), help: "no") or ui.is_pressed(:escape) { app.screen = :exploring }
+    if ui.is_pressed(:char('y'), help: "yes") { answer = true }
+    if ui.is_pressed(:char('n'), help: "no") or ui.is_pressed(:escape) { answer = false }
     ui.key_help()
   })
 
-  is_confirmed
+  answer
 }
 
 fn comparison(edit app: App) {

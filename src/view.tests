@@ -20,6 +20,7 @@ shared type FakeSaves { changes: List<Change> = [], is_broken: Bool = false }
 
 FakeSaves is Saves {
   fn shelf(self) -> Saves.shelf { :rows([]) }
+  fn discard(self, _egg: EggNumber) -> Saves.discard { :discarded }
   fn enter(self, egg: EggNumber) -> Saves.enter { :entered(Start { game: App.new(egg).game }) }
   fn record(edit self, take change: Change) { @changes.push(change) }
   fn flush(self) -> Saves.flush { :tried }

@@ -101,3 +101,9 @@ fn caught_up(known: Save, found: Save) -> Save? {
     found
   }
 }
+
+// The save is read again here, since another game may have changed it since the shelf was listed.
+pub fn discard(egg: EggNumber) {
+  lock = folder.lock(egg)
+  if folder.read(egg) is :found(save) { lock.write(save.after(:discarded, save.played)) }
+}

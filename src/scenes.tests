@@ -1,4 +1,5 @@
 // These tests run whole games, side by side and one after another, on a simulated machine.
+import sim
 import extra/tui
 import server/scenarios {
   HostProcess, becomes_true, run_command, start_command, wait, read_file, read_file_bytes,
@@ -6,6 +7,7 @@ import server/scenarios {
 }
 import ./drawings { cell }
 import ./egg { Egg }
+import ./game { Game }
 import ./main
 import ./player { keys_from }
 import ./save { Save }
@@ -343,5 +345,99 @@ test "a dig that can't be discarded stays on the shelf" {
     set_disk_fault(:full)
     press(game, "xy", "Not saved")
     expect rows(game) == ["Egg 2  0 tags  best 4"] and shelf_rows() == rows(game)
+  })
+}
+
+fn stored_2() -> Save {
+  Save.decode(2, read_file_bytes("digs/egg-2.save") else panic("the save is gone"))
+    else panic("the save isn't whole")
+}
+
+test "whatever fails, the save is as the dig once was, and a skeleton that was seen ends it" {
+  set_time_limit(120s)
+
+  // No game can save or warn within a second while it isn't being run, so the machine is never held
+  // up here. A slow disk has tests of its own.
+  sim.set_max_delay(10ms)
+  with_folder(() => {
+    var played = Game.new(Egg.new(2))
+    played.step(:left)
+    first = played.dig()
+    write_file("digs/egg-2.save", Save { egg: 2, dig: first, best: 14 }.encode())
+    played.step(:up)
+
+    simulate(except: [:slow], () => {
+      game = start_command("2", has_terminal: true)
+      game.type_text("w")
+      wait(1s)
+      is_running = game.exit_code() is none and screen(game).contains("x -1  y -1  z 0")
+      dug = stored_2().dig
+      game.type_text("\ry")
+      wait(1s)
+      game.signal(:kill)
+      _ = game.wait_for_exit(1s)
+
+      shown = game.terminal_output()
+      was_warned = shown.contains("Not saved")
+      expect dug == first or dug == played.dig()
+      if is_running and not was_warned { expect dug == played.dig() }
+      if shown.contains("Egg 2 held") and not was_warned { expect stored_2().dig is none }
+    })
+
+    expect stored_2().best == 14
+  })
+}
+
+test "on a slow disk, keys don't wait for a save, but the real skeleton does" {
+  with_folder(() => {
+    game = start("2")
+    set_disk_fault(:slow(2s))
+    press(game, " d", "x 1  y 0  z 0")
+    wait(500ms)
+    game.type_text("a")
+    expect becomes_true(100ms, () => screen(game).contains("x 0  y 0  z 0"))
+    game.type_text("\ry")
+    expect becomes_true(20s, () => screen(game).contains("Egg 2 held"))
+    expect stored_2().dig is none
+      and stored_2().best == 0
+      and not screen(game).contains("Not saved")
+  })
+}
+
+test "of games that start one egg at the same time, just one gets it" {
+  set_time_limit(120s)
+  with_folder(() => simulate(only: [], () => {
+    games = List.filled_by(3, _ => start_command("2", has_terminal: true))
+    wait(1m)  // The simulation may hold a game up for seconds.
+    expect games.count(game => screen(game).contains("Press Space")) == 1
+    expect games.count(game => game.exit_code() == 1 and game.stderr() == "Egg 2 is in use\n") == 2
+  }))
+}
+
+test "killed in the middle of typing, a game loses at most the last second" {
+  with_folder(() => {
+    game = start("2")
+    press(game, " ", "Echo")
+    count = each(11, 14, 17, 25)
+    for _ in 0..count {
+      game.type_text("]")
+      wait(100ms)
+    }
+
+    game.signal(:kill)
+    expect stored_2().dig is some(dig) and count - 10 < dig.letter <= count
+  })
+}
+
+test "two games save their own eggs at once, and the shelf goes by the last change" {
+  with_folder(() => {
+    (two, three) = (start("2"), start("3"))
+    press(three, " d", "x 1  y 0  z 0")
+    press(two, " {first_keys}", "Space turns A into B")
+    wait(50ms)
+    press(three, "]", "Letter  B")
+    quit(three)
+    quit(two)
+    expect shelf_rows() == ["Egg 3  0 tags", "Egg 2  1 tag"]
   })
 }

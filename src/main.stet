@@ -23,10 +23,25 @@ Options is cli.Cli { egg as "EGG" }
 // How long the program has to finish after a signal such as SIGTERM.
 const time_to_stop = 5s
 
+// Ctrl-Z stops the saving too, so this saves first. Watching for that key in the view would slow
+// every other key down.
+type SavingScreen {}
+
+SavingScreen is ScreenIo {
+  forward size, palette, is_full_screen, hold, release, draw, write, read, wait_for_resize
+
+  fn suspend(self) -> ScreenIo.suspend {
+    _ = Saves.flush()
+    ScreenIo.suspend()
+  }
+}
+
 // Takes over the terminal, plays until the game ends, and then puts the terminal back.
 fn run_on_screen(egg: EggNumber?) -> ui.Ending {
   (ending, received) = terminal.full_screen(time_to_stop, screen => with ScreenIo = screen.io() {
-    play(egg) catch NoAnswer(_) { :interrupted }
+    with ScreenIo = SavingScreen {} {
+      play(egg) catch NoAnswer(_) { :interrupted }
+    }
   })
 
   // If a signal stopped the program, it exits by that signal once main has returned.

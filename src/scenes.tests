@@ -429,6 +429,16 @@ test "killed in the middle of typing, a game loses at most the last second" {
   })
 }
 
+test "Ctrl-Z saves before it stops the game" {
+  with_folder(() => {
+    game = start("2")
+    game.type_text(" d\x1a")
+    wait(100ms)
+    game.signal(:kill)
+    expect stored_2().dig?.probe == cell(1, 0, 0)
+  })
+}
+
 test "two games save their own eggs at once, and the shelf goes by the last change" {
   with_folder(() => {
     (two, three) = (start("2"), start("3"))

@@ -1,42 +1,125 @@
-// Types into the built program, PROGRAM, on a terminal of its own, and checks what it draws.
+// Types into the built program, PROGRAM, on terminals of its own, and checks what it draws.
 import exec
+import io
 import net
 import settings
 import tasks
+import unix
 import extra/tui
+import /src/egg { Egg }
+import /src/game { Dig, Game }
+import /src/regions { flood, neighbors }
+import /src/save { Save }
+import /src/tags { letter_count }
 
-// Plays the program's output on `screen`, which is a terminal emulator, until that shows `text`.
-fn wait_for(terminal: net.Conn, edit screen: tui.Pane, text: Str) {
-  while not screen.frame(0).text().contains(text) {
-    output = tasks.limit_waits(10s, () => terminal.next()) catch _ { none }
-    _ = screen.push(output else panic("it didn't show {text}, but {screen.frame(0).text()}"))
-  }
-}
+// `screen` is a terminal emulator.
+type Run { child: exec.Child, screen: tui.Pane }
 
-fn main() {
+fn Run.terminal(self) -> net.ConnId { Exec.stream(@child, :input) else panic("it has no terminal") }
+
+fn start(egg: u32?, expected: Str) -> Run {
   program = settings.program("PROGRAM") else panic("PROGRAM isn't set")
   options = exec.Start {
     input: :terminal,
     output: :terminal,
+    error: :terminal,
     rows: 24,
     columns: 80,
     input_permit: exec.any_input(),
-    settings: [exec.EnvVar { name: "ONE_SLICE_DIR", value: "digs" }],
+    settings: [exec.EnvVar { name: "ONE_SLICE_DIR", value: "saves/digs" }],
   }
 
-  :started(child) = exec.start("{program} 2", options) else panic("it didn't start")
-  terminal = Exec.stream(child, :input) else panic("it has no terminal")
-  var screen = tui.Pane.new(80, 24, 0)
-  wait_for(terminal, edit screen, "Press Space to explore")
-  terminal.add(" ".bytes)
-  wait_for(terminal, edit screen, "x 0  y 0  z 0")
-  terminal.add("2s".bytes)
-  wait_for(terminal, edit screen, "x 0  y 0  z 1")
-  terminal.add("\ry".bytes)
-  wait_for(terminal, edit screen, "Egg 2 held a Tyrannosaurus")
-  terminal.add("q".bytes)
+  command: exec.Command = if egg is some(number) { "{program} {number}" } else { "{program}" }
+  :started(child) = exec.start(command, options) else panic("it didn't start")
+  var run = Run { child, screen: tui.Pane.new(80, 24, 0) }
+  run.press("", expected)
+  run
+}
 
+// Types the keys, and plays the program's output on the screen until that shows `text`.
+fn Run.press(edit self, keys: Str, text: Str) {
+  if not keys.is_empty() { @terminal().add(keys.bytes) }
+  while not @screen.frame(0).text().contains(text) {
+    output = tasks.limit_waits(10s, () => @terminal().next()) catch _ { none }
+    _ = @screen.push(output else panic("it didn't show {text}, but {@screen.frame(0).text()}"))
+  }
+}
+
+fn Run.wait_for_end(self) -> exec.StopResult {
   // Read to the end, since it can't end while the terminal's buffer is full.
-  while tasks.limit_waits(10s, () => terminal.next()) is not none {}
-  if not exec.wait_for_end(child) is :exited(0) { panic("it didn't end cleanly") }
+  while tasks.limit_waits(10s, () => @terminal().next()) is not none {}
+  exec.wait_for_end(@child)
+}
+
+fn Run.quit(self) {
+  @terminal().add("q".bytes)
+  if not @wait_for_end() is :exited(0) { panic("it didn't end cleanly") }
+}
+
+fn Run.stop(self, signal: unix.SignalKind) {
+  if Exec.signal(@child, signal, false) is not :done { panic("it had already ended") }
+  _ = @wait_for_end()
+}
+
+// Each game moves one cell on from where the last one was stopped.
+fn stop_and_come_back() {
+  var run = start(none, "Press Space to explore")
+  run.quit()
+  run = start(2, "Press Space to explore")
+  run.press(" ", "x 0  y 0  z 0")
+  run.press("2s", "x 0  y 0  z 1")
+  if start(2, "Egg 2 is in use").wait_for_end() is not :exited(1) { panic("it didn't refuse") }
+  run.stop(:term)
+
+  run = start(2, "x 0  y 0  z 1")
+  run.press("d", "x 1  y 0  z 1")
+  run.stop(:hup)
+
+  run = start(2, "x 1  y 0  z 1")
+  run.press("w", "x 1  y 0  z 0")
+  _ = tasks.sleep(2s)
+  run.stop(:kill)
+
+  run = start(2, "x 1  y 0  z 0")
+  run.press("\ry", "Egg 2 held a Tyrannosaurus")
+  run.stop(:kill)
+  start(none, "Egg 2  best 0").quit()
+}
+
+// A dot in every hollow, and a tag on all the bone that they touch.
+fn largest_dig() -> Dig {
+  game = Game.new(Egg.new(3))
+  trail = flood(game.egg.fossil.block, :hollow, game.probe).keys()
+  var dig = Dig { ..game.dig(), trail }
+  for hollow in trail {
+    for cell in neighbors(hollow) {
+      if game.material_at(cell) is :bone { dig.tags[cell] = dig.tags.size % letter_count }
+    }
+  }
+
+  dig
+}
+
+// The shelf reads a dig without making its egg, so one dig will do for every row.
+fn play_a_full_shelf() {
+  dig = largest_dig()
+  for egg in 3..1003 {
+    save = Save { egg: u32(egg), dig, best: 50 }
+    io.save("saves/digs/egg-{egg}.save", save.encode(), durable: false)
+  }
+
+  var run = start(none, "Egg 3  {dig.tags.size.with_noun("tag", "tags")}  best 50")
+  run.press("\x1b[B\r", "x 0  y 0  z 0")
+  run.press("d", "x 1  y 0  z 0")
+  run.quit()
+  run = start(3, "x 1  y 0  z 0")
+  run.press("\ry", "Egg 3 held")
+  run.quit()
+  run = start(none, "Egg 3  best 50")
+  run.quit()
+}
+
+fn main() {
+  stop_and_come_back()
+  play_a_full_shelf()
 }

@@ -31,15 +31,16 @@ pub fn read(egg: EggNumber) -> Stored {
   :found(Save.decode(egg, contents) else return :damaged)
 }
 
-// The saves that can be read, whatever is wrong with any others.
-pub fn read_all() -> List<Save> {
+// Sums up each save that can be read, whatever is wrong with any others. Only one dig is in memory
+// at a time.
+pub fn read_all<T: Owned>(summary: fn(Save) -> T) -> List<T> {
   names = io.list_names(location()) catch _ { return [] }
   names.filter_map(name => {
     number = try (try (try name.strip_prefix("egg-")).strip_suffix(".save")).to_int()
     egg = try EggNumber.of(number)
     if name != save_name(egg) { return none }  // It's a stray, such as egg-02.save.
     :found(save) = (read(egg) catch _ { return none }) else return none
-    save
+    summary(save)
   })
 }
 

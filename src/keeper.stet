@@ -137,7 +137,7 @@ fn watch() {
 pub data Keeper {}
 
 pub Keeper is Saves {
-  fn shelf(self) -> Saves.shelf { :rows(shelf.rows_of(folder.read_all())) }
+  fn shelf(self) -> Saves.shelf { :rows(shelf.read_rows()) }
 
   fn discard(self, egg: EggNumber) -> Saves.discard {
     visit.discard(egg) catch e {

@@ -1,16 +1,22 @@
 // The list of eggs that have a dig or a best score.
 import ./egg { EggNumber }
+import ./folder
 import ./save { Save, Score }
 
 // `tag_count` is none if there's no dig.
 pub data Row { egg: EggNumber, tag_count: Size?, best: Score? }
 
+fn row_of(save: Save) -> Row {
+  Row { egg: save.egg, tag_count: save.dig?.tags.size, best: save.best }
+}
+
 // The egg that was played last comes first.
-pub fn rows_of(saves: [Save]) -> List<Row> {
-  saves
-    .filter(save => save.dig is not none or save.best is not none)
-    .sorted_by(save => (-save.played.micros(), save.egg))
-    .map(save => Row { egg: save.egg, tag_count: save.dig?.tags.size, best: save.best })
+pub fn read_rows() -> List<Row> {
+  folder
+    .read_all(save => (save.played, row_of(save)))
+    .filter(((_, row)) => row.tag_count is not none or row.best is not none)
+    .sorted_by(((played, row)) => (-played.micros(), row.egg))
+    .map(((_, row)) => row)
 }
 
 // A short number is easy to pass on to a friend.

@@ -1,14 +1,13 @@
 import io
 import system { FakeDisk, FakeEnv }
 import ./egg { Egg }
-import ./folder
 import ./game { Game }
 import ./visit { Visit }
 
 with Env = FakeEnv { vars: Map.of_pairs([("ONE_SLICE_DIR", "digs")]) },
   Fs, Disk, FileInfo, FileControl = FakeDisk.new()
 
-fn listed() -> List<Text> { rows_of(folder.read_all()).map(row => row.text()) }
+fn listed() -> List<Text> { read_rows().map(row => row.text()) }
 
 fn put(save: Save) { folder.lock(save.egg).write(save) }
 

@@ -27,7 +27,7 @@ pub fn Visit.begin(number: EggNumber) -> (Visit, Start) fails InUse {
   }
 
   var start = Start { game: Game.new(Egg.new(number)) }
-  latest = folder.read_all().map(save => save.played).max() else Moment.epoch()
+  latest = folder.read_all(save => save.played).max() else Moment.epoch()
   var visit = Visit { egg: start.game.egg, lock, saved: Save { egg: number }, latest }
   {
     match read_playable(visit.egg) {

@@ -103,8 +103,9 @@ fn largest_dig() -> Dig {
 // The shelf reads a dig without making its egg, so one dig will do for every row.
 fn play_a_full_shelf() {
   dig = largest_dig()
+  var save = Save { egg: 0, dig, best: 50 }
   for egg in 3..1003 {
-    save = Save { egg: u32(egg), dig, best: 50 }
+    save.egg = u32(egg)
     io.save("saves/digs/egg-{egg}.save", save.encode(), durable: false)
   }
 

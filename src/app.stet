@@ -69,6 +69,14 @@ pub fn App.pose(self, now: Duration) -> Pose { @swing?.pose(now) else at_rest(@g
 
 // The real skeleton isn't shown until the dig's end has been saved, or that has failed.
 pub fn App.finish(edit self) {
+  claim before Saves.flush() {
+    last Saves.record(change) returned _ and change is :opened(_)
+  }
+
+  claim if old @screen is not :comparing(_, _) and @screen is :comparing(_, _) {
+    Saves.flush returned :tried
+  }
+
   verdict = judge(@game.egg.value, @game.tags)
   Saves.record(:opened(verdict.score()))
   if Saves.flush() is :tried { (@screen, @notice) = (:comparing(verdict, Turn {}), none) }

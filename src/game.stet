@@ -2,7 +2,7 @@
 import ./block { Block, Cell, Material }
 import ./egg { Egg }
 import ./fossil { Fossil }
-import ./regions { are_joined, neighbors, one_step_joins, share_face }
+import ./regions { are_joined, joins_itself, neighbors, one_step_joins, share_face }
 import ./section { Direction, Offset, Section }
 import ./tags { Letter, Tags, first_unused, letter_count }
 
@@ -33,6 +33,9 @@ pub type Game {
 
   // Tags are always on bone.
   claim every cell, _ in @tags { @egg.fossil.block.at(cell) is :bone }
+
+  // Playing leaves only digs that `resume` accepts.
+  claim could_happen(@egg.fossil, @trail.keys(), @probe, @heading, @tags)
 
   // Playing never changes the egg.
   claim every method { identical(@egg, old @egg) }
@@ -69,6 +72,10 @@ pub fn Game.dig(self) -> Dig {
 
 // Returns none if no run of keys could leave this dig in this egg.
 pub fn Game.resume(egg: Frozen<Egg>, dig: Dig) -> Game? {
+  claim (result is not none)
+    == could_happen(egg.fossil, dig.trail, dig.probe, dig.heading, dig.tags)
+  claim if result is some(game) { identical(game.egg, egg) and identical(game.dig(), dig) }
+
   block = egg.fossil.block
   trail = try walked(egg.fossil, dig.trail)
   if not trail.has(dig.probe) { return none }
@@ -89,23 +96,92 @@ pub fn Game.resume(egg: Frozen<Egg>, dig: Dig) -> Game? {
   }
 }
 
-// Returns none unless the cells are different hollows, of which the first is the start, and each
-// other is beside an earlier one.
+// No dig that was really played is taken for a damaged one, and nothing of it is lost.
+pub proof fn a_dig_comes_back(game: Game) {
+  claim Game.resume(game.egg, game.dig()) is some(back) and identical(back.dig(), game.dig())
+}
+
+// Any direction and any letter can go with these.
+spec fn could_happen(
+  fossil: Fossil,
+  trail: [Cell],
+  probe: Cell,
+  heading: Heading,
+  tags: Tags,
+) -> Bool {
+  is_walk(fossil, trail)
+    and trail.has(probe)
+    and (every cell, _ in tags {
+      fossil.block.at(cell) is :bone and any dot in trail { share_face(cell, dot) }
+    })
+    and ((trail.size == 1 and tags.is_empty() and heading is :right)
+      or can_face(fossil.block, trail, probe, heading))
+}
+
+// The cells are different hollows. The first is the start, and each other is beside an earlier one.
+spec fn is_walk(fossil: Fossil, cells: [Cell]) -> Bool {
+  every index, cell in cells {
+    fossil.block.at(cell) is :hollow
+      and (every earlier in 0..index { cells[earlier] != cell })
+      and if index == 0 {
+        cell == fossil.start
+      } else {
+        any earlier in 0..index { share_face(cell, cells[earlier]) }
+      }
+  }
+}
+
 fn walked(fossil: Fossil, cells: [Cell]) -> Set<Cell>? {
+  claim (result is not none) == is_walk(fossil, cells)
+  claim if result is some(trail) {
+    trail.keys() == cells
+      and every cell in trail { are_joined(fossil.block, :hollow, fossil.start, cell) }
+  }
+
   var trail = Set<Cell>()
   for index, cell in cells {
+    invariant trail.keys() == cells[..index] and is_walk(fossil, cells[..index])
+    invariant every dot in trail { are_joined(fossil.block, :hollow, fossil.start, dot) }
+
     if fossil.block.at(cell) is not :hollow or trail.has(cell) { return none }
     if not (if index == 0 { cell == fossil.start } else { is_beside(trail, cell) }) { return none }
+    prove every dot in trail {
+      if share_face(dot, cell) { are_joined(fossil.block, :hollow, fossil.start, cell) }
+    } by {
+      one_step_joins(fossil.block, :hollow, fossil.start, dot, cell)
+    }
+
+    proof joins_itself(fossil.block, :hollow, fossil.start)
     trail.add(cell)
   }
 
   trail
 }
 
-fn is_beside(trail: Set<Cell>, cell: Cell) -> Bool { neighbors(cell).any(near => trail.has(near)) }
+fn is_beside(trail: Set<Cell>, cell: Cell) -> Bool {
+  claim result == any dot in trail { share_face(cell, dot) }
+
+  neighbors(cell).any(near => trail.has(near))
+}
 
 // In one of the slices, the probe either came from behind or couldn't go ahead.
+spec fn can_face(block: Block, trail: [Cell], probe: Cell, heading: Heading) -> Bool {
+  any direction: Direction {
+    block.at(moved(probe, direction, heading, 1)) is not :hollow
+      or trail.has(moved(probe, direction, heading, -1))
+  }
+}
+
+spec fn moved(cell: Cell, direction: Direction, heading: Heading, steps: Int) -> Cell {
+  Section { center: cell, direction }.cell_at(Offset {
+    right: steps * heading.columns,
+    down: steps * heading.rows,
+  })
+}
+
 fn could_face(block: Block, trail: Set<Cell>, probe: Cell, heading: Heading) -> Bool {
+  claim result == can_face(block, trail.keys(), probe, heading)
+
   Direction.all.any(direction => {
     section = Section { center: probe, direction }
     ahead = section.cell_at(Offset { right: heading.columns, down: heading.rows })
@@ -140,9 +216,10 @@ pub fn Game.step(edit self, heading: Heading) {
   claim (old self).section().contains(@probe) and @direction == old @direction
   claim identical(@tags, old @tags) and @letter == old @letter and @heading == heading
 
-  @heading = heading
   next = @cell_toward(heading)
-  if @material_at(next) is :hollow {
+  is_open = @material_at(next) is :hollow
+  @heading = heading
+  if is_open {
     proof one_step_joins(@egg.fossil.block, :hollow, @egg.fossil.start, @probe, next)
     @probe = next
     @trail.add(next)

@@ -40,6 +40,13 @@ pub proof fn joined_alike(block: Block, material: Material, a: Cell, b: Cell, ot
   joins_carry_on(block, material, b, a, other)  // This way starts with the walk backward.
 }
 
+pub proof fn joins_itself(block: Block, material: Material, cell: Cell) {
+  require block.at(cell) == material
+  claim are_joined(block, material, cell, cell)
+
+  walk_joins(block, material, cell, cell, Steps { count: 0 })
+}
+
 pub proof fn one_step_joins(block: Block, material: Material, from: Cell, to: Cell, next: Cell) {
   require are_joined(block, material, from, to), share_face(to, next), block.at(next) == material
   claim are_joined(block, material, from, next)

@@ -56,3 +56,12 @@ pub fn Save.decode(egg: EggNumber, contents: [u8]) -> Save? {
   save = try bytes.try_decode<Save>(contents[..end])
   if save.egg == egg { save } else { none }
 }
+
+// This covers the order of the dots and the tags too.
+pub proof fn a_save_reads_back(save: Save) {
+  claim if save.encode() returns contents {
+    if Save.decode(save.egg, contents) returns back { identical(back, some(save)) }
+  }
+
+  maps_go_by_entries()
+}

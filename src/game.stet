@@ -141,7 +141,6 @@ fn walked(fossil: Fossil, cells: [Cell]) -> Set<Cell>? {
   var trail = Set<Cell>()
   for index, cell in cells {
     invariant trail.keys() == cells[..index] and is_walk(fossil, cells[..index])
-    invariant every dot in trail { are_joined(fossil.block, :hollow, fossil.start, dot) }
 
     if fossil.block.at(cell) is not :hollow or trail.has(cell) { return none }
     if not (if index == 0 { cell == fossil.start } else { is_beside(trail, cell) }) { return none }

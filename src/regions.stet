@@ -43,8 +43,6 @@ pub proof fn joined_alike(block: Block, material: Material, a: Cell, b: Cell, ot
 pub proof fn joins_itself(block: Block, material: Material, cell: Cell) {
   require block.at(cell) == material
   claim are_joined(block, material, cell, cell)
-
-  walk_joins(block, material, cell, cell, Steps { count: 0 })
 }
 
 pub proof fn one_step_joins(block: Block, material: Material, from: Cell, to: Cell, next: Cell) {

@@ -7,6 +7,7 @@ import ./egg { Egg, EggNumber }
 import ./model { Model, Press }
 import ./player { exposed_cells, go_to, perfect_keys, tag }
 import ./save { Change }
+import ./shelf { Row }
 import ./swing
 import ./visit { Start }
 
@@ -343,6 +344,19 @@ test "the skeleton isn't shown if the game is stopped before the opening is save
   var app = app_in([".B"])
   Saves.flush.answer_next(:canceled)
   expect not press(edit app, " \ry").text().contains("The real one")
+}
+
+test "a random egg is neither on the shelf nor in use" {
+  set_time_limit(120s)
+  Saves.shelf.answer_next(:rows(List.filled_by(99_000, egg => Row {
+    egg: u32(egg),
+    tag_count: 0,
+    best: none,
+  })))
+
+  Saves.enter.answer_next(:in_use)
+  egg = App.enter_random().game.egg.number
+  expect 99_000 <= egg < 100_000 and egg != Saves.enter.calls[0].args.egg
 }
 
 test "quitting doesn't ask while saves work" {

@@ -6,7 +6,7 @@ build a rough skeleton, which is shown beside the real one when you open the egg
 then have your letters on them, and yours has a × on each wrong match.
 
     stet build
-    tmp/main      # a random egg
+    tmp/main      # the shelf, or a random egg if that's empty
     tmp/main 2    # egg 2, which is always the same
 
 It's best in a color terminal of at least 80 by 24, with a font that has braille patterns.
@@ -25,6 +25,31 @@ It's best in a color terminal of at least 80 by 24, with a font that has braille
 In the slice, `██` is bone, `▒▒` silt, `▓▓` shell, `░░` rock and `<>` crystal. Hollows are dark, with
 dots where you've been. The echo counts the steps to bone that has no tag within four cells. Once
 there's none in reach, it counts the steps to the nearest bone that has no tag anywhere on it.
+
+## Saves and the shelf
+Each egg keeps its own dig: the probe's place and facing, the slice's direction, your dots, your tags
+and your letter. It's saved within a second of each change and when the game ends, and starting that
+egg again carries on with it. Opening the egg ends the dig, and records the score if it's the best.
+
+With no egg number, the shelf lists each egg that has a dig or a best score, as in
+`Egg 2  4 tags  best 14`. The one whose dig you last changed or opened comes first.
+
+| Key | What it does on the shelf |
+|-|-|
+| up, down | Choose an egg |
+| Enter | Play it |
+| x | Discard its dig, after asking. Its best score stays |
+| n | Start a random egg that isn't on the shelf |
+| q | Quit |
+
+Saves go in the folder that `ONE_SLICE_DIR` names, or else in `.one-slice` in your home folder. Egg
+2's is `egg-2.save`. The empty `egg-2.lock` beside it does no harm once its game has ended.
+
+| If the game says | It means |
+|-|-|
+| Egg 2 is in use | Another game is in that egg. Different eggs can be played at once |
+| Not saved | Saving has failed, or is a second behind. You can play on, the last good save stays whole, and it keeps trying while you're in that egg. Meanwhile q asks if you have tags |
+| Save was damaged | It was garbled, cut short or held a dig that couldn't happen. The egg has started afresh, and the file is kept as `egg-2.damaged-1`, or the next free number |
 
 ## The score
 An egg has 20 to 22 bones, counting both pieces of the three that have cracked. Each earns 25% for
@@ -57,6 +82,14 @@ These hold of every call that returns. Nothing proves that the game never panics
   a letter that's on no other bone, and no match is wrong. So in an egg that passes the checks
   below, a letter for each bone at both of its ends earns 100, and one letter alone never does. No
   score is below 0. A lower score's exact value, and so a wrong match's cost, is only tested.
+- Any dig that you can play is accepted when it's loaded, and comes back the same. So does a save
+  that's turned into bytes and back. That the latest one reaches the disk is only tested.
+- A dig is only loaded if its dots lead from the start through the hollows to the probe, each tag is
+  on bone beside a dot, and the probe could face that way there. So the rules above hold whatever is
+  in the folder. That a garbled save is noticed is only tested.
+- Opening an egg asks for that to be saved, and waits for the attempt before it shows the comparison.
+  The save that's made for it has no dig, and no change lowers the best score in a save. Reading the
+  old save first, writing the new one and saying "Not saved" are only tested.
 
 ## What's checked at run time
 Each egg is checked as it's made, and one that fails is made again. It's proved that an egg which
@@ -77,6 +110,8 @@ passes has all of these, and that the generator hands out no other.
 - That each letter in the comparison keeps to its own tag or bone as they turn, and hides no ×.
 - The echo's steps, against a plain search.
 - The panel, the dialogs and putting the terminal back.
+- The shelf, eggs in use, and saving within a second and at each way of ending. Whole games run side
+  by side on a simulated machine, with kills, power cuts and a full, failing or slow disk.
 
 ## The code
 | In src/ | What it has |
@@ -85,6 +120,8 @@ passes has all of these, and that the generator hands out no other.
 | anatomy, bones, caves, egg | Making an egg, and checking its list of bones and their ends |
 | fossil | The check that every bone can be reached |
 | game, tags, echo, verdict | The rules of play, and the score |
-| app, view, swing, main | The state of the interface, the keys and the animation |
+| save, folder, shelf | What's kept of an egg, its files and lock, and the list of them |
+| visit, keeper | Loading and saving one egg, and doing that in the background |
+| app, place, view, shelf_view, swing, main | The state of the interface, the keys and the animation |
 | slice_view, sketch_view, verdict_view, help_view, plot, palette | Drawing |
 | proofs/ | Lemmas for regions and tags |

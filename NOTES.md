@@ -1,11 +1,10 @@
 # Notes
 
 ## Open questions
-- Should discarding the shelf's last row start a random egg? It does, with the help, since the
-  ticket says that of an empty shelf.
-- If an egg's save couldn't be read when I started it, and later turns out to hold a dig, which dig
-  should win? The saved one does, and the one that I'm playing stays "Not saved". The same goes if
-  another game changed the egg's dig while mine couldn't mark the egg as in use.
+- What should g do when every shortest way leaves the slice that I see? The ticket has each g take a
+  step, but rule 4 keeps the probe within that slice. So that g only swings the slice, and the next
+  one steps. If the tag at the end of the way is outside the slice, one g swings and turns to it,
+  since the probe doesn't move.
 
 ## Rules that must always hold
 1. All three slice directions agree about every cell that they share.
@@ -25,6 +24,9 @@
     whatever is in the folder, and a damaged save is never played.
 11. A save that fails leaves the last good one whole.
 12. While one game is in an egg, another can't play or discard it. A killed game leaves no egg in use.
+13. Pressing g again and again always gets me to the nearest tag with my letter, or to the start if
+    there's none, by the fewest steps over my dots.
+14. g adds no dot, and changes neither my tags nor my letter.
 
 ## Other rules
 - The probe can't enter bone. It tags a bone that it touches.
@@ -36,6 +38,10 @@
 - Space tags the bone that the probe faces. If it faces none, it turns to one that it touches in the
   slice, trying left, right, up and then down. A tag with another letter is replaced.
 - A key that's pressed during a swing acts in the new slice.
+- Of equally good steps, or tags to face, g takes one in the slice that I see, or else in the one that
+  Tab gives. Within a slice it tries the way that the probe faces, then left, right, up and down.
+- A g that changes nothing begins no dig. g does nothing in the help, in a question, in the
+  comparison or on the shelf.
 - There are 26 letters. If all are in use, n keeps the current one.
 - Each letter's tags are linked by the shortest lines that join them all, and each link is one match.
   Where lines tie, the tags' places decide, so the same tags always make the same matches.
@@ -51,6 +57,10 @@
 - On the shelf, x does nothing to a row with no dig. It finds that an egg is in use once I say yes,
   and if it can't discard the dig, the shelf says "Not saved". The list shows what other games
   have changed only after a discard, but Enter and x always act on the latest save.
+- Discarding the shelf's last row starts a random egg, with the help.
+- If an egg's save couldn't be read when I started it, and later turns out to hold a dig, the saved
+  dig wins, and the one that I'm playing stays "Not saved". The same goes if another game changed
+  the egg's dig while mine couldn't mark the egg as in use.
 - "Not saved" also shows while a slow disk is a second behind, and from the start if the egg's save
   can't be read or the egg can't be marked as in use. If it's still so when the game ends, it's
   printed on standard error, and the exit status is as usual.

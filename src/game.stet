@@ -194,9 +194,12 @@ pub fn Game.material_at(self, cell: Cell) -> Material { @egg.fossil.block.at(cel
 // The slice that the player sees, which always passes through the probe.
 pub fn Game.section(self) -> Section { Section { center: @probe, direction: @direction } }
 
-fn Game.cell_toward(self, heading: Heading) -> Cell {
-  @section().cell_at(Offset { right: heading.columns, down: heading.rows })
+// The cell that the probe would face, if it had this slice and this heading.
+pub fn Game.cell_facing(self, direction: Direction, heading: Heading) -> Cell {
+  Section { center: @probe, direction }.cell_at(Offset { right: heading.columns, down: heading.rows })
 }
+
+fn Game.cell_toward(self, heading: Heading) -> Cell { @cell_facing(@direction, heading) }
 
 // One of the three slices leads across any face of the probe's cell. So the probe can follow every
 // passage, and face every cell of bone that a passage touches.

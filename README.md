@@ -19,12 +19,16 @@ It's best in a color terminal of at least 80 by 24, with a font that has braille
 | Space | Tag the bone that you touch, or remove the tag |
 | n | Take a new letter, for another bone |
 | [, ] | Go back or forward through the letters |
+| g | Step back along your dots, toward the nearest tag with your letter, or the start if it has none |
 | Enter | Open the egg. Then the arrows turn both skeletons, and n starts the next egg |
 | ?, q | Help, quit |
 
 In the slice, `██` is bone, `▒▒` silt, `▓▓` shell, `░░` rock and `<>` crystal. Hollows are dark, with
 dots where you've been. The echo counts the steps to bone that has no tag within four cells. Once
 there's none in reach, it counts the steps to the nearest bone that has no tag anywhere on it.
+
+To return to a tag, choose its letter and hold g. It takes the fewest steps over your dots, and ends
+facing the tag. Where the way leaves the slice, one g swings the slice and the next steps on.
 
 ## Saves and the shelf
 Each egg keeps its own dig: the probe's place and facing, the slice's direction, your dots, your tags
@@ -119,7 +123,7 @@ passes has all of these, and that the generator hands out no other.
 | block, regions, section | The grid, which of its cells are joined, and slices through it |
 | anatomy, bones, caves, egg | Making an egg, and checking its list of bones and their ends |
 | fossil | The check that every bone can be reached |
-| game, tags, echo, verdict | The rules of play, and the score |
+| game, tags, echo, way, verdict | The rules of play, the way back, and the score |
 | save, folder, shelf | What's kept of an egg, its files and lock, and the list of them |
 | visit, keeper | Loading and saving one egg, and doing that in the background |
 | app, place, view, shelf_view, swing, main | The state of the interface, the keys and the animation |

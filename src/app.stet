@@ -7,6 +7,7 @@ import ./section { Direction }
 import ./shelf
 import ./swing { Pose, Swing, at_rest }
 import ./verdict { Verdict, judge }
+import ./way
 
 // How the two skeletons have been turned from upright, in degrees.
 pub data Turn { around: Int = 0, over: Int = 0 }
@@ -63,6 +64,14 @@ pub fn App.step(edit self, heading: Heading) {
 
   @swing = none
   @game.step(heading)
+}
+
+// The screen follows this as it does a swing or a step.
+pub fn App.go_back(edit self, now: Duration) {
+  (probe, from) = (@game.probe, @game.direction)
+  way.go_back(edit @game)
+  if @game.direction != from { @swing = Swing { from, to: @game.direction, started: now } }
+  if @game.probe != probe { @swing = none }
 }
 
 pub fn App.pose(self, now: Duration) -> Pose { @swing?.pose(now) else at_rest(@game.direction) }

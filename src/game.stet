@@ -196,7 +196,10 @@ pub fn Game.section(self) -> Section { Section { center: @probe, direction: @dir
 
 // The cell that the probe would face, if it had this slice and this heading.
 pub fn Game.cell_facing(self, direction: Direction, heading: Heading) -> Cell {
-  Section { center: @probe, direction }.cell_at(Offset { right: heading.columns, down: heading.rows })
+  Section { center: @probe, direction }.cell_at(Offset {
+    right: heading.columns,
+    down: heading.rows,
+  })
 }
 
 fn Game.cell_toward(self, heading: Heading) -> Cell { @cell_facing(@direction, heading) }

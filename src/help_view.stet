@@ -15,18 +15,20 @@ const keys = [
   ("Space", "tag the bone that you touch, or remove the tag"),
   ("n", "take a new letter, for another bone"),
   ("[ ]", "go back or forward through the letters"),
+  ("g", "step back to this letter's nearest tag, or else the start"),
   ("Enter", "open the egg, and compare the skeletons"),
 ]
 
 pub fn show() {
   for paragraph in story { ui.text(paragraph) }
-  ui.column(
-    () => for (key, action) in keys {
+  ui.column(() => {
+    for (key, action) in keys {
       ui.row(() => {
         ui.label(key, style: accent, width: :fixed(17))
         ui.label(action)
       })
     }
-  )
-  ui.label("Digs are saved as you play. Press Space to explore, or q to quit.", style: muted)
+
+    ui.label("Digs are saved as you play. Press Space to explore, or q to quit.", style: muted)
+  })
 }

@@ -20,12 +20,14 @@ pub table Press | bytes: Str {
   n             | "n"
   back          | "["
   forward       | "]"
+  g             | "g"
 }
 
 const alphabet = "ABCDEFGHIJKLMNOPQRSTUVWXYZ"
 
 pub data Model {
   block: Block,
+  start: Cell,
   probe: Cell,
   trail: Set<Cell>,
   // As on the keys, from 1 to 3.
@@ -37,7 +39,7 @@ pub data Model {
 }
 
 pub fn Model.new(take block: Block, start: Cell) -> Model {
-  Model { block, probe: start, trail: Set.of([start]) }
+  Model { block, start, probe: start, trail: Set.of([start]) }
 }
 
 pub fn Model.press(edit self, key: Press) {
@@ -55,6 +57,7 @@ pub fn Model.press(edit self, key: Press) {
     :n => @letter = alphabet.bytes.first_where(each => not @tags.values().has(each)) else @letter
     :back => @letter = if @letter == 'A' { 'Z' } else { @letter - 1 }
     :forward => @letter = if @letter == 'Z' { 'A' } else { @letter + 1 }
+    :g => @go_back()
   }
 }
 
@@ -79,6 +82,39 @@ fn Model.tag(edit self) {
   @facing = ways.first_where(way => @block.at(@cell_at(way)) is :bone) else return
   cell = @cell_at(@facing)
   if @tags.swap_remove(cell) != @letter { @tags[cell] = @letter }
+}
+
+fn Model.go_back(edit self) {
+  (left, view) = (@steps_left(@probe), @view)
+  for _ in 0..3 {
+    for way in [@facing, (-1, 0), (1, 0), (0, -1), (0, 1)] {
+      next = @cell_at(way)
+      if left == 0 and @tags.get(next) == @letter {
+        @facing = way
+        return
+      }
+
+      if @trail.has(next) and @steps_left(next) < left {
+        if @view == view { (@probe, @facing) = (next, way) }
+        return
+      }
+    }
+
+    @press(:tab)
+  }
+}
+
+// The fewest steps over dots from this one to the end of the way.
+fn Model.steps_left(self, from: Cell) -> Size {
+  goals = @tags.keys().filter(at => @tags[at] == @letter)
+  var reached: List<Cell> = [from]
+  for steps in 0..@trail.size {
+    if goals.is_empty() and reached.has(@start) { return steps }
+    if reached.any(at => goals.any(goal => at.squared_distance(goal) == 1)) { return steps }
+    reached = @trail.keys().filter(at => reached.any(each => each.squared_distance(at) <= 1))
+  }
+
+  panic("no way leads there")
 }
 
 // What the slice shows this far from the probe.

@@ -141,6 +141,7 @@ fn handle_moves(edit app: App) {
     if is_steered(heading) { app.step(heading) }
   }
 
+  if ui.is_pressed(:char('g')) { app.go_back(ui.elapsed()) }
   for direction in Direction.all {
     if ui.is_pressed(:char(digit_for(direction))) { app.swing_to(direction, ui.elapsed()) }
   }

@@ -97,6 +97,15 @@ test "a swing goes from the slice that was left to the one that the probe now mo
   expect app.pose(1s + 240ms) == swing.at_rest(:top)
 }
 
+test "a swing that g makes is shown like any other, and its next step cuts that short" {
+  var app = app_in([".", "."])
+  _ = press(edit app, "3d1")
+  app.go_back(1s)
+  expect [0ms, 119ms, 121ms].map(after => app.pose(1s + after).direction) == [:side, :side, :top]
+  app.go_back(1s + 30ms)
+  expect app.game.probe == cell(0, 0) and app.pose(1s + 30ms) == swing.at_rest(:top)
+}
+
 test "the panel counts down the steps to bone" {
   var app = app_in(["...B"])
   expect press(edit app, "").text().contains("Echo: bone in 2 steps")
@@ -333,6 +342,9 @@ test "a key is saved if it changes the dig, and only then" {
     (" ", 1),
     ("]", 1),
     ("][", 2),
+    ("g", 0),
+    (" g", 1),
+    (" wgg", 3),
   )
   var app = app_in([".B"])
   _ = press(edit app, keys)
@@ -415,6 +427,10 @@ test "the help fits the screen, and the key that closes it doesn't tag" {
   expect screen.contains("Your probe") and screen.contains("Press Space to explore")
   expect screen.contains("silent only when every bone has a tag") and not screen.contains("…")
   expect screen.contains("less a point for each wrong match") and screen.contains("Digs are saved")
+  expect screen.contains(
+    "g                step back to this letter's nearest tag, or else the start"
+  )
+  expect screen.contains("╭") and screen.contains("╯")
   _ = press(edit app, each(" ", "\r", escape, "?"))
   expect app.screen is :exploring and app.game.tags.is_empty()
 }
@@ -450,7 +466,7 @@ test "every screen can be drawn at any size" {
 
 test "no run of keys panics" (choices: List<u8>, columns: u8, rows: u8) {
   Saves.is_broken = columns % 2 == 0
-  keys = "wasd123\t n[]?\ryq"
+  keys = "wasd123\t n[]g?\ryq"
   var app = app_in(["..B./.#B./....", ".BB./.###/.B.."])
   var session = ui.Session.new((columns, rows % 64))
   for choice in choices.first_items(60) {

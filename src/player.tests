@@ -5,6 +5,9 @@ import ./game { Game }
 import ./regions { flood, neighbors }
 import ./tags { Letter }
 
+// In egg 2, these leave the probe at (11, -9, 0), facing right at a tag on (12, -9, 0).
+pub const long_dig = "wwwwwwwwdwdddddddddd "
+
 // This has its own account of what the keys do, and asks the game nothing.
 data Place { cell: Cell, view: Char }
 

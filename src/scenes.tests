@@ -9,7 +9,7 @@ import ./drawings { cell }
 import ./egg { Egg }
 import ./game { Game }
 import ./main
-import ./player { keys_from }
+import ./player { keys_from, long_dig }
 import ./save { Save }
 
 with scenarios
@@ -213,6 +213,34 @@ test "the shelf has the eggs that I changed, the latest first, and Enter carries
 test "with an empty shelf, a random egg starts with the help" {
   with_folder(() => {
     for _ in 0..2 { quit(start("", "Press Space to explore")) }
+  })
+}
+
+test "what g changes is saved, and g does nothing on the shelf" {
+  with_folder(() => {
+    game = start("2", "Press Space to explore")
+    press(game, " {long_dig}aaag", "x 9  y -9  z 0")
+    quit(game)
+
+    shelf = start("", "Your shelf")
+    (shown, saved) = (screen(shelf), stored_2())
+    shelf.type_text("g")
+    wait(1s)
+    expect screen(shelf) == shown and stored_2() == saved
+    quit(shelf)
+
+    again = start("2", "x 9  y -9  z 0")
+    expect screen(again).contains("@>")
+    press(again, "gg", "x 11  y -9  z 0")
+  })
+}
+
+test "a g that changes nothing begins no dig" {
+  with_folder(() => {
+    game = start("2", "Press Space to explore")
+    game.type_text(" g")
+    quit(game)
+    quit(start("", "Press Space to explore"))
   })
 }
 

@@ -120,7 +120,22 @@ fn play_a_full_shelf() {
   run.quit()
 }
 
+// No tag has the current letter, so g searches from the start out to the farthest hollow.
+fn hold_g_in_the_largest_dig() {
+  var dig = largest_dig()
+  dig.probe = dig.trail.last() else panic("the dig has no dots")
+  dig.letter = 1
+  for _, edit letter in dig.tags { letter = 0 }
+  io.save("saves/digs/egg-3.save", Save { egg: 3, dig }.encode(), durable: false)
+
+  var run = start(3, "x {dig.probe.x}  y {dig.probe.y}  z {dig.probe.z}")
+  run.press("g".repeat(200), "x 0  y 0  z 0")
+  run.press("[{"g".repeat(50)}", "Space removes this tag")
+  run.quit()
+}
+
 fn main() {
   stop_and_come_back()
   play_a_full_shelf()
+  hold_g_in_the_largest_dig()
 }

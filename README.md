@@ -80,6 +80,10 @@ These hold of every call that returns. Nothing proves that the game never panics
 - Tags are always on bone. If the probe touches bone in the slice, tagging marks or clears one such
   cell, the one that it faces if that's bone, and leaves every other tag alone. Moving, swinging and
   choosing a letter change no tag.
+- There's always a way back over your dots. Going back again and again takes its fewest steps, with at
+  most one swing before each, and ends facing a tag with your letter, or at the start if it has none.
+  After that it changes nothing. It adds no dot, changes no tag or letter, and never swings and moves
+  at once. That g does this, and only while you explore, and how it breaks ties are only tested.
 - The echo is silent only when every bone has a tag. The steps that it counts, that it does fall
   silent, and the panel's words for it are only tested.
 - The score is 100 exactly when every bone has two tags that span three quarters of its length, with
@@ -128,4 +132,4 @@ passes has all of these, and that the generator hands out no other.
 | visit, keeper | Loading and saving one egg, and doing that in the background |
 | app, place, view, shelf_view, swing, main | The state of the interface, the keys and the animation |
 | slice_view, sketch_view, verdict_view, help_view, plot, palette | Drawing |
-| proofs/ | Lemmas for regions and tags |
+| proofs/ | Lemmas for regions, tags and the way back |

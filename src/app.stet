@@ -68,6 +68,8 @@ pub fn App.step(edit self, heading: Heading) {
 
 // The screen follows this as it does a swing or a step.
 pub fn App.go_back(edit self, now: Duration) {
+  claim if @game.probe != old @game.probe { identical(@pose(now), at_rest(old @game.direction)) }
+
   (probe, from) = (@game.probe, @game.direction)
   way.go_back(edit @game)
   if @game.direction != from { @swing = Swing { from, to: @game.direction, started: now } }

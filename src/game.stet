@@ -131,6 +131,12 @@ spec fn is_walk(fossil: Fossil, cells: [Cell]) -> Bool {
   }
 }
 
+proof fn walk_goes_on(fossil: Fossil, cells: [Cell], from: Cell, next: Cell) {
+  require is_walk(fossil, cells), cells.has(from), share_face(next, from)
+  require fossil.block.at(next) is :hollow
+  claim cells.has(next) or is_walk(fossil, cells + [next])
+}
+
 fn walked(fossil: Fossil, cells: [Cell]) -> Set<Cell>? {
   claim (result is not none) == is_walk(fossil, cells)
   claim if result is some(trail) {
@@ -220,12 +226,14 @@ pub fn Game.step(edit self, heading: Heading) {
   claim @probe == old @probe or share_face(old @probe, @probe)
   claim (old self).section().contains(@probe) and @direction == old @direction
   claim identical(@tags, old @tags) and @letter == old @letter and @heading == heading
+  claim if (old @trail).has(@probe) { @trail.keys() == (old @trail).keys() }
 
   next = @cell_toward(heading)
   is_open = @material_at(next) is :hollow
   @heading = heading
   if is_open {
     proof one_step_joins(@egg.fossil.block, :hollow, @egg.fossil.start, @probe, next)
+    proof walk_goes_on(@egg.fossil, @trail.keys(), @probe, next)
     @probe = next
     @trail.add(next)
   }

@@ -136,7 +136,6 @@ pub fn holding_g_gets_there(edit game: Game, steps: Size) -> Size {
     if game.probe != probe { moves += 1 }
     proof way_stays(before, game, game.probe, steps - moves)
     proof way_stays(before, game, game.probe, steps - moves - 1)
-    proof more_steps_do(before, probe, 0, max(steps - moves - 1, 0))
   }
 
   moves

@@ -66,38 +66,47 @@ Spans and lengths are straight lines, and a bone's *ends* are its two cells that
 So on a hooked bone such as a shin, they're a tip and the bend, and tags on its two tips earn less.
 
 ## What's proved
-These hold of every call that returns. Nothing proves that the game never panics or hangs.
+The rules below are proved. Which key does what, and what the panel and the comparison show, are only
+tested. Nothing proves that the game never crashes or hangs.
 - Any two slices give a cell that they share the same glyphs and colors, however you swing or move
   in between, unless you change its tag or visit it. A slice at rest puts each cell that it draws in
   its own place, and the probe only in the middle. That it draws all of those and nothing else, which
   glyphs stand for what, and the swing's animation are only tested.
 - Each letter's tags are linked by the shortest lines that join them all, and to no other tags.
 - Every link is judged, and it's correct exactly when a chain of bone cells, face to face, joins its
-  two tags. Passing your tags to the judge and showing the verdict are only tested.
+  two tags. That opening the egg hands your tags to the judge is only tested.
 - The probe is always in a hollow. A step takes it one cell within the slice, unless that cell isn't
   a hollow, and a swing changes nothing but the slice's direction. Some slice leads across each of
-  its cell's six faces, and playing never changes the egg. Which key does what is only tested.
+  its cell's six faces, and playing never changes the egg.
 - Tags are always on bone. If the probe touches bone in the slice, tagging marks or clears one such
   cell, the one that it faces if that's bone, and leaves every other tag alone. Moving, swinging and
   choosing a letter change no tag.
-- There's always a way back over your dots. Going back again and again takes its fewest steps, with at
-  most one swing before each, and ends facing a tag with your letter, or at the start if it has none.
-  After that it changes nothing. It adds no dot, changes no tag or letter, and never swings and moves
-  at once. That g does this, and only while you explore, and how it breaks ties are only tested.
-- The echo is silent only when every bone has a tag. The steps that it counts, that it does fall
-  silent, and the panel's words for it are only tested.
-- The score is 100 exactly when every bone has two tags that span three quarters of its length, with
-  a letter that's on no other bone, and no match is wrong. So in an egg that passes the checks
-  below, a letter for each bone at both of its ends earns 100, and one letter alone never does. No
-  score is below 0. A lower score's exact value, and so a wrong match's cost, is only tested.
-- Any dig that you can play is accepted when it's loaded, and comes back the same. So does a save
-  that's turned into bytes and back. That the latest one reaches the disk is only tested.
+- Going back (g) again and again always leaves you facing the nearest tag with your letter, or at the
+  start if the letter has none. It takes the fewest steps over your dots, with at most one swing
+  before each, and once you're there it changes nothing. It adds no dot, changes no tag or letter,
+  and never swings and moves at once. Its choice between equally short ways is only tested.
+- The echo is silent only when every bone has a tag. The steps that it counts, and that it does
+  fall silent, are only tested.
+- The score is 100 exactly when no match is wrong and every bone is traced in full. That takes two
+  tags at least three quarters of its length apart, with one letter that's on no other bone. So
+  giving each bone its own letter at both ends earns 100, and one letter alone never does. No score
+  is below 0. A lower score's exact value, and so a wrong match's cost, is only tested.
 - A dig is only loaded if its dots lead from the start through the hollows to the probe, each tag is
-  on bone beside a dot, and the probe could face that way there. So the rules above hold whatever is
-  in the folder. That a garbled save is noticed is only tested.
-- Opening an egg asks for that to be saved, and waits for the attempt before it shows the comparison.
-  The save that's made for it has no dig, and no change lowers the best score in a save. Reading the
-  old save first, writing the new one and saying "Not saved" are only tested.
+  on bone beside a dot, and the probe could face that way there. So these rules of play hold
+  whatever is in the folder.
+
+Of saving, only these parts are proved:
+- Any dig that you can play passes that check in the same egg, and is unchanged by it. A save that's
+  turned into bytes and back is unchanged too.
+- Opening an egg asks for that to be saved, and shows the comparison only after an answer. A save
+  that records an opening has no dig.
+- A new save's best score is never lower than that of the save it's made from.
+
+The rest of saving is only tested: reading and writing the files, waiting for the disk, which score
+is recorded, the warnings, and that a number always makes the same egg. So it isn't proved that your
+dig comes back, that an opened one never does, or that your best score is kept. One fault is known.
+A save that's copied into the folder while its egg is being played is written over, best score and
+all, with no warning (see REVIEWS.md).
 
 ## What's checked at run time
 Each egg is checked as it's made, and one that fails is made again. It's proved that an egg which

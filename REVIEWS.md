@@ -54,3 +54,65 @@ but Alt-[ and Alt with an arrow do nothing.
 - A save that's empty, a pipe or a folder. Folders with odd, relative and linked names, and no HOME.
 - Bursts of keys, a paste, a terminal that stops reading, sizes from 1 by 1 to 400 by 120, odd egg
   numbers, n after the last egg, and piping the game into itself.
+
+## 2027-01-08, of 1837289
+The code is as it was in the review above, so this one looked elsewhere. There are two more bugs. The
+first takes a slow disk, and the second only puts the shelf in the wrong order.
+
+### Bug: on a slow disk, q freezes the game with no "Not saved", and a tag can be lost untold
+1. Play the long dig without its Space, and quit.
+2. Start egg 2 on a disk that takes 10 s to sync. This stands in for one:
+   `strace -DDD -f -o /dev/null -e trace=fsync -e inject=fsync:delay_enter=10s tmp/main 2`
+3. Press Space, and q 0.4 s later. The panel has "1 tag".
+4. Wait 3 s, and close the terminal or send SIGKILL.
+
+**The right answer:** "Not saved" shows within a second of the Space, as it does if I don't press q.
+README.md and NOTES.md say that it shows while saving is a second behind, and by rule 10 I'm told
+before a dig is lost.
+
+**What it did:** the screen froze with no warning, and afterwards the shelf had `Egg 2  0 tags`. Left
+alone, it stays frozen for 20 s, still with no warning, and then saves and quits. Ctrl-C, or Enter
+and y, in place of q also freeze it with no warning, and SIGKILL then loses the tag too.
+
+It needs no q if the slow call is `pwrite64` or `renameat`. With 3 s on either, press d, and d again
+0.4 s later. The second d took 2.8 s to show, though no key should wait for a save, and "Not saved"
+only flashed up for a moment once the wait was over.
+
+### Bug: after the clock is set back, the egg that I played last isn't first on the shelf
+1. Have a save for egg 5 that's dated an hour ahead, as it is once the clock is set back an hour. I
+   changed the date in a real save, and left the clock alone.
+2. Start egg 2 in one terminal, and egg 3 in another.
+3. In egg 3, press d, a and d, a second apart, and quit.
+4. Two seconds later, type the long dig in egg 2 in one burst, and quit.
+
+**The right answer:** the shelf has eggs 2, 3 and 5 in that order, as it does without the changed
+date. README.md says that the egg whose dig I last changed comes first, and NOTES.md that setting the
+clock back doesn't bury what I play next.
+
+**What it did:** the shelf has eggs 3, 2 and 5. So Enter plays the wrong one, but nothing is lost.
+
+### For the owner to decide
+Each of these was seen.
+- **A key that's pressed while an egg is being opened acts on the comparison.** With 3 s syncs, "Open
+  the egg?" stays up for 6 s after y, still offering n for no. Press n then, and the egg is opened
+  anyway, the comparison flashes by, and the next egg starts. That comparison can't be seen again.
+- **The help hides "Not saved".** At 80 by 24, let `ONE_SLICE_DIR` name an ordinary file. The help
+  covers the warning and says "Digs are saved as you play", until I close it.
+- **A folder that can't lock files is never saved to,** as on some network disks. With `flock`
+  failing, the game says "Not saved" from start to end, though the folder can be written.
+- **A paste that never ends takes every key, even Ctrl-C.** Send `ESC [ 200 ~` with no end mark, and
+  the game no longer answers. That takes a faulty terminal or connection.
+
+### What else was tried, on the built program
+- Failures of `fsync`, `renameat`, `pwrite64` and `flock`, some of which cleared up, and a limit on
+  file size. Each gave "Not saved", and left no part of a file behind.
+- 250 garbled saves with a correct checksum. Each was called damaged or played, with no crash.
+- A save from 2849d71, before g, which came back with the same screen.
+- Stray files beside the saves: a sync's copies, names that aren't UTF-8, and 120,000 at once. A
+  linked or non-UTF-8 HOME, an empty `ONE_SLICE_DIR`, and a working folder that's been removed.
+- 400 eggs opened in one sitting, which stayed under 10 MB and leaked no files. An idle game uses no CPU.
+- The shelf's selection around questions and discards. Keypad keys, a terminal's replies, mouse
+  reports and bad UTF-8. NO_COLOR and five other settings of TERM. Warnings in terminals as narrow as
+  39 columns or as short as 8 rows.
+- The last 9,000 egg numbers and the first 3,000, through a caller that isn't committed. Each has 20
+  to 22 bones, of at least 11 cells. A development build makes the same first 150 eggs.

@@ -1,6 +1,5 @@
 // These tests run whole games, side by side and one after another, on a simulated machine.
 import sim
-import extra/tui
 import server/scenarios {
   HostProcess, becomes_true, run_command, start_command, wait, read_file, read_file_bytes,
   write_file, set_disk_fault,
@@ -8,38 +7,13 @@ import server/scenarios {
 import ./drawings { cell }
 import ./egg { Egg }
 import ./game { Game }
-import ./main
 import ./player { keys_from, long_dig }
 import ./save { Save }
+import ./stage {
+  discard, down, press, quit, rows, screen, shelf_rows, start, step_right_in, stored_2, with_folder,
+}
 
 with scenarios
-
-fn with_folder(scene: fn()) {
-  scenarios.run(main.main, autostart: false, settings: ["ONE_SLICE_DIR=digs"], scene)
-}
-
-fn screen(game: HostProcess) -> Text {
-  var pane = tui.Pane.new(80, 24, 0)
-  _ = pane.push(game.terminal_output().bytes)
-  pane.frame(0).text()
-}
-
-// Types the keys, and waits for the screen to show the text.
-fn press(game: HostProcess, keys: Str, expected: Str) {
-  game.type_text(keys)
-  expect becomes_true(1s, () => screen(game).contains(expected))
-}
-
-fn start(egg: Str, expected: Str = "q quit") -> HostProcess {
-  game = start_command(egg, has_terminal: true)
-  press(game, "", expected)
-  game
-}
-
-fn quit(game: HostProcess) {
-  game.type_text("q")
-  expect game.wait_for_exit(1s) == 0
-}
 
 const first_keys = "aaw3ddddddw n"
 
@@ -175,29 +149,6 @@ test "a save that's cut short is set aside, and the panel says so until I change
   })
 }
 
-// The rows of the shelf that's on the screen.
-fn rows(game: HostProcess) -> List<Text> {
-  screen(game)
-    .lines()
-    .filter(line => line.contains("Egg ") and not line.contains("in use"))
-    .map(line => "{line.trim_chars(ascii_set_where(c => c is ' ' | '>')).trim()}")
-}
-
-fn shelf_rows() -> List<Text> {
-  game = start("", "Your shelf")
-  listed = rows(game)
-  quit(game)
-  listed
-}
-
-fn step_right_in(egg: Str) {
-  game = start(egg)
-  press(game, "d", "x 1  y 0  z 0")
-  quit(game)
-}
-
-const down = "\x1b[B"
-
 test "the shelf has the eggs that I changed, the latest first, and Enter carries on" {
   with_folder(() => {
     quit(first_dig())
@@ -312,13 +263,6 @@ test "the shelf scrolls" {
   })
 }
 
-// Presses x and answers, and waits for the question to go.
-fn discard(game: HostProcess, answer: Str = "y") {
-  press(game, "x", "Discard the dig")
-  game.type_text(answer)
-  expect becomes_true(1s, () => not screen(game).contains("Discard the dig"))
-}
-
 test "x discards a dig if I say yes, and keeps the best score" {
   with_folder(() => {
     quit(first_dig())
@@ -374,11 +318,6 @@ test "a dig that can't be discarded stays on the shelf" {
     press(game, "xy", "Not saved")
     expect rows(game) == ["Egg 2  0 tags  best 4"] and shelf_rows() == rows(game)
   })
-}
-
-fn stored_2() -> Save {
-  Save.decode(2, read_file_bytes("digs/egg-2.save") else panic("the save is gone"))
-    else panic("the save isn't whole")
 }
 
 test "whatever fails, the save is as the dig once was, and a skeleton that was seen ends it" {

@@ -1,0 +1,67 @@
+// Helpers for the tests that run whole games on a simulated machine.
+import extra/tui
+import server/scenarios { HostProcess, becomes_true, start_command, read_file_bytes }
+import ./main
+import ./save { Save }
+
+pub fn with_folder(scene: fn()) {
+  scenarios.run(main.main, autostart: false, settings: ["ONE_SLICE_DIR=digs"], scene)
+}
+
+pub fn screen(game: HostProcess) -> Text {
+  var pane = tui.Pane.new(80, 24, 0)
+  _ = pane.push(game.terminal_output().bytes)
+  pane.frame(0).text()
+}
+
+// Types the keys, and waits for the screen to show the text.
+pub fn press(game: HostProcess, keys: Str, expected: Str) {
+  game.type_text(keys)
+  expect becomes_true(1s, () => screen(game).contains(expected))
+}
+
+pub fn start(egg: Str, expected: Str = "q quit") -> HostProcess {
+  game = start_command(egg, has_terminal: true)
+  press(game, "", expected)
+  game
+}
+
+pub fn quit(game: HostProcess) {
+  game.type_text("q")
+  expect game.wait_for_exit(1s) == 0
+}
+
+// The rows of the shelf that's on the screen.
+pub fn rows(game: HostProcess) -> List<Text> {
+  screen(game)
+    .lines()
+    .filter(line => line.contains("Egg ") and not line.contains("in use"))
+    .map(line => "{line.trim_chars(ascii_set_where(c => c is ' ' | '>')).trim()}")
+}
+
+pub fn shelf_rows() -> List<Text> {
+  game = start("", "Your shelf")
+  listed = rows(game)
+  quit(game)
+  listed
+}
+
+pub fn step_right_in(egg: Str) {
+  game = start(egg)
+  press(game, "d", "x 1  y 0  z 0")
+  quit(game)
+}
+
+pub const down = "\x1b[B"
+
+// Presses x and answers, and waits for the question to go.
+pub fn discard(game: HostProcess, answer: Str = "y") {
+  press(game, "x", "Discard the dig")
+  game.type_text(answer)
+  expect becomes_true(1s, () => not screen(game).contains("Discard the dig"))
+}
+
+pub fn stored_2() -> Save {
+  Save.decode(2, read_file_bytes("digs/egg-2.save") else panic("the save is gone"))
+    else panic("the save isn't whole")
+}

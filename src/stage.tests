@@ -2,6 +2,7 @@
 import extra/tui
 import server/scenarios { HostProcess, becomes_true, start_command, read_file_bytes }
 import ./main
+import ./player { long_dig }
 import ./save { Save }
 
 pub fn with_folder(scene: fn()) {
@@ -65,3 +66,14 @@ pub fn stored_2() -> Save {
   Save.decode(2, read_file_bytes("digs/egg-2.save") else panic("the save is gone"))
     else panic("the save isn't whole")
 }
+
+// Starts egg 2 while the shelf is empty, and closes the help.
+pub fn start_afresh() -> HostProcess {
+  game = start("2", "Press Space to explore")
+  press(game, " ", "Echo")
+  game
+}
+
+pub fn play_long_dig(game: HostProcess) { press(game, long_dig, "Space removes this tag") }
+
+pub fn is_warned(game: HostProcess) -> Bool { screen(game).contains("Not saved") }

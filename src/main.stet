@@ -12,6 +12,10 @@ import ./egg { EggNumber }
 import ./folder { InUse }
 import ./keeper { Keeper, Saves }
 import ./place { Place }
+import ./visit
+
+// These two have claims about what they may write over.
+claim never uses folder.Lock.write except [visit.Visit.save, visit.discard]
 
 // Explores a fossil egg, one slice at a time.
 data Options {

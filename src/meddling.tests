@@ -1,9 +1,13 @@
 // Whole games, whose saves are changed behind their backs.
 import io
-import server/scenarios { main_host, read_file_bytes, remove_file, wait, write_file }
+import server/scenarios {
+  HostProcess, main_host, read_file, read_file_bytes, remove_file, wait, write_file,
+}
+import ./egg { Egg }
+import ./game { Dig, Game }
 import ./save { Save }
 import ./stage {
-  is_warned, play_long_dig, press, quit, shelf_rows, start, start_afresh, with_folder,
+  is_warned, play_long_dig, press, quit, screen, shelf_rows, start, start_afresh, with_folder,
 }
 
 with scenarios
@@ -65,5 +69,135 @@ test "a restored best score is kept, and saving goes on" {
     quit(game)
     expect not game.terminal_output().contains("Not saved") and game.stderr() == ""
     expect shelf_rows() == ["Egg 2  0 tags  best 1"]
+  })
+}
+
+// There are few digs and scores, so that a copy often has the game's own.
+type FewLetters = Int where 0 <= it <= 2
+type FewPoints = Int where 0 <= it <= 2
+
+// A dig here is the start of egg 2 with some letter, so the letter stands for it.
+data Kept { letter: Int?, best: Int? }
+
+fn Kept.encode(self) -> List<u8> {
+  fresh = Game.new(Egg.new(2)).dig()
+  Save { egg: 2, dig: @letter.map(letter => Dig { ..fresh, letter }), best: @best }.encode()
+}
+
+fn kept_in(contents: [u8]?) -> Kept? {
+  save = try Save.decode(2, try contents)
+  Kept { letter: save.dig?.letter, best: save.best }
+}
+
+fn higher(first: Int?, second: Int?) -> Int? { [first, second].filter_map(best => best).max() }
+
+type Step =
+  | next_letter
+  | open
+  | copy_in(FewLetters?, FewPoints?)
+  | copy_in_best(FewPoints?)
+  | garble
+
+type Steps = List<Step> where it.size <= 6
+type Leaving = by_q | by_ctrl_c | by_term | by_hup | by_closing | by_n
+
+// What the player is owed, by the ticket's words.
+data Owed {
+  // What the game last read or saved, and what it has now.
+  synced: Kept,
+  playing: Kept,
+  // What the file has to hold. It's none if that's up to the game.
+  copied: List<u8>? = none,
+  is_unsaved: Bool = false,
+  damaged: List<Text> = [],
+}
+
+// The game has had reason and time to look at the file.
+fn Owed.settle(edit self) {
+  if kept_in(@copied) is some(found) {
+    if found.letter != @synced.letter { return }
+    @playing.best = higher(@playing.best, found.best)
+  } else if @copied is some(garbage) {
+    @damaged.push(garbage.utf8_lossy())
+  }
+
+  (@synced, @copied, @is_unsaved) = (@playing, none, false)
+}
+
+fn Owed.check_folder(self) {
+  if @copied is not none {
+    expect read_file_bytes(save_2) == @copied
+  } else {
+    expect (kept_in(read_file_bytes(save_2)) else Kept { letter: none, best: none }) == @synced
+  }
+
+  for index, garbage in @damaged {
+    expect read_file("digs/egg-2.damaged-{index + 1}") == garbage
+  }
+}
+
+fn Owed.act(edit self, game: HostProcess, step: Step) {
+  is_open = screen(game).contains("Egg 2 held")
+  match step {
+    :next_letter => if not is_open {
+      game.type_text("]")
+      (@playing.letter, @is_unsaved) = ((@playing.letter else 0) + 1, true)
+    }
+    :open => if not is_open {
+      game.type_text("\ry")
+      (@playing, @is_unsaved) = (Kept { letter: none, best: higher(@playing.best, 0) }, true)
+    }
+    :copy_in(letter, best) => @copied = Kept { letter, best }.encode()
+    :copy_in_best(best) => @copied = Kept { letter: @synced.letter, best }.encode()
+    :garble => @copied = copy "garbage {@damaged.size}".bytes
+  }
+
+  if step is not (:next_letter | :open) and @copied is some(contents) {
+    write_file(save_2, contents)
+  }
+}
+
+fn leave(game: HostProcess, leaving: Leaving) {
+  match leaving {
+    :by_q => game.type_text("q")
+    :by_ctrl_c => game.type_text("\x03")
+    :by_term => game.signal(:term)
+    :by_hup => game.signal(:hup)
+    :by_closing => game.close_input()
+    :by_n => {
+      if screen(game).contains("Egg 2 held") { press(game, "n", "Egg 3") }
+      game.type_text("q")
+    }
+  }
+
+  expect game.wait_for_exit(1s) is not none
+}
+
+test "whatever happens to the save, no dig or best score is lost unless I'm told" (
+  letter: FewLetters?,
+  best: FewPoints?,
+  steps: Steps,
+  leaving: Leaving,
+) {
+  set_time_limit(120s)
+  with_folder(() => {
+    // With another egg on the shelf, the help doesn't come up.
+    write_file("digs/egg-9.save", Save { egg: 9, best: 0 }.encode())
+    first = Kept { letter, best }
+    if letter is not none or best is not none { write_file(save_2, first.encode()) }
+    game = start("2")
+    var owed = Owed { synced: first, playing: first }
+    for step in steps {
+      owed.act(game, step)
+      wait(1s)
+      if owed.is_unsaved { owed.settle() }
+      owed.check_folder()
+      expect is_warned(game) == owed.is_unsaved
+    }
+
+    leave(game, leaving)
+    owed.settle()
+    owed.check_folder()
+    expect game.stderr() == if owed.copied is none { "" } else { "Not saved\n" }
   })
 }

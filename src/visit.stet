@@ -1,7 +1,7 @@
 // One game's stay in one egg, which it has to itself and keeps saved.
 import ./egg { Egg, EggNumber }
 import ./folder { InUse, Lock, Stored }
-import ./game { Game }
+import ./game { Dig, Game }
 import ./save { Change, Save }
 
 pub type Visit {
@@ -63,7 +63,21 @@ fn read_playable(egg: Frozen<Egg>) -> Stored {
 // The file has a dig that this game hasn't seen, or no longer has the one that it carried on with.
 pub data Conflict {}
 
+// Writing over `stored` loses no dig that this game hasn't seen, and lowers no best score.
+spec fn may_replace(stored: Stored, known: Dig?, next: Save) -> Bool {
+  if stored is :found(save) {
+    save.dig == known and if save.best is some(best) { next.best is some(kept) and kept >= best }
+  }
+}
+
 pub fn Visit.save(edit self, change: Change, now: Moment) {
+  // A lock only keeps other games out, so the file is read before each write.
+  claim before Lock.write(_, next) {
+    last read_playable returned stored
+      and may_replace(stored, old @saved.dig, next)
+      and if stored is :damaged { Lock.set_aside returned _ }
+  }
+
   if not (@lock is some(held) and held.is_held()) {
     (@lock, @is_in_step) = (none, false)
     @lock = folder.lock(@egg.number)

@@ -1,10 +1,7 @@
 # Notes
 
 ## Open questions
-- What should g do when every shortest way leaves the slice that I see? The ticket has each g take a
-  step, but rule 4 keeps the probe within that slice. So that g only swings the slice, and the next
-  one steps. If the tag at the end of the way is outside the slice, one g swings and turns to it,
-  since the probe doesn't move.
+None.
 
 ## Rules that must always hold
 1. All three slice directions agree about every cell that they share.
@@ -20,13 +17,16 @@
    one moment, with at most the last second lost.
 9. Once I've seen an egg's real skeleton, that dig never comes back, and the egg's best score never
    goes down.
-10. Rules 8 and 9 hold unless the game told me "Not saved" or "Save was damaged". Rules 1 to 7 hold
-    whatever is in the folder, and a damaged save is never played.
+10. Rules 8 and 9 hold unless the game told me "Not saved" or "Save was damaged", or I met one of
+    README.md's limits. Rules 1 to 7 hold whatever is in the folder, and a damaged save is never
+    played.
 11. A save that fails leaves the last good one whole.
 12. While one game is in an egg, another can't play or discard it. A killed game leaves no egg in use.
 13. Pressing g again and again always gets me to the nearest tag with my letter, or to the start if
     there's none, by the fewest steps over my dots.
 14. g adds no dot, and changes neither my tags nor my letter.
+15. Short of a kill or README.md's limits, the game drops no dig or best score unless I chose that or
+    was told.
 
 ## Other rules
 - The probe can't enter bone. It tags a bone that it touches.
@@ -40,6 +40,7 @@
 - A key that's pressed during a swing acts in the new slice.
 - Of equally good steps, or tags to face, g takes one in the slice that I see, or else in the one that
   Tab gives. Within a slice it tries the way that the probe faces, then left, right, up and down.
+- If the tag at the end of g's way is outside the slice, one g swings and turns to it.
 - A g that changes nothing begins no dig. g does nothing in the help, in a question, in the
   comparison or on the shelf.
 - There are 26 letters. If all are in use, n keeps the current one.
@@ -61,6 +62,8 @@
 - If an egg's save couldn't be read when I started it, and later turns out to hold a dig, the saved
   dig wins, and the one that I'm playing stays "Not saved". The same goes if another game changed
   the egg's dig while mine couldn't mark the egg as in use.
+- Once a copy has won, my game saves again if that copy goes, or is replaced by one with the dig
+  that I last saved. A damaged copy is set aside without "Save was damaged", since my dig goes on.
 - "Not saved" also shows while a slow disk is a second behind, and from the start if the egg's save
   can't be read or the egg can't be marked as in use. If it's still so when the game ends, it's
   printed on standard error, and the exit status is as usual.

@@ -55,6 +55,22 @@ Saves go in the folder that `ONE_SLICE_DIR` names, or else in `.one-slice` in yo
 | Not saved | Saving has failed, or is a second behind. You can play on, the last good save stays whole, and it keeps trying while you're in that egg. Meanwhile q asks if you have tags |
 | Save was damaged | It was garbled, cut short or held a dig that couldn't happen. The egg has started afresh, and the file is kept as `egg-2.damaged-1`, or the next free number |
 
+You can copy or move a save into the folder while its egg is being played. The game notices by your
+next change, or when you leave the egg.
+
+| If the copy | Then |
+|-|-|
+| has another dig than the game last read or saved, where no dig counts as one | It wins and stays untouched, and the game says "Not saved". Start the egg again to play it |
+| has the same dig | Saving goes on, and keeps the higher best score |
+| is damaged | It's kept as `egg-2.damaged-1`, or the next free number, and saving goes on |
+
+That has limits, so it's safest to restore a save while no game is in its egg.
+- A copy that lands during a save or a discard may be written over with no warning. That's a moment on
+  a quick disk, and as long as the save takes on a slow one.
+- A copy that's only half written when the game looks is taken for a damaged one.
+- A copy that wins, or that lands between games, replaces all that the egg had. So an old backup can
+  bring back a dig that you've opened, or a lower best score.
+
 ## The score
 An egg has 20 to 22 bones, counting both pieces of the three that have cracked. Each earns 25% for
 one tag, rising to 100% when two tags with the same letter span three quarters of its length. A
@@ -101,12 +117,12 @@ Of saving, only these parts are proved:
 - Opening an egg asks for that to be saved, and shows the comparison only after an answer. A save
   that records an opening has no dig.
 - A new save's best score is never lower than that of the save it's made from.
+- A game reads the file before each write. It doesn't write if that has a dig other than the one it
+  last read or wrote, or until a damaged file is set aside. It writes no lower a best score than it read.
 
 The rest of saving is only tested: reading and writing the files, waiting for the disk, which score
 is recorded, the warnings, and that a number always makes the same egg. So it isn't proved that your
-dig comes back, that an opened one never does, or that your best score is kept. One fault is known.
-A save that's copied into the folder while its egg is being played is written over, best score and
-all, with no warning (see REVIEWS.md).
+dig comes back, that an opened one never does, or that your best score is kept.
 
 ## What's checked at run time
 Each egg is checked as it's made, and one that fails is made again. It's proved that an egg which
@@ -129,6 +145,7 @@ passes has all of these, and that the generator hands out no other.
 - The panel, the dialogs and putting the terminal back.
 - The shelf, eggs in use, and saving within a second and at each way of ending. Whole games run side
   by side on a simulated machine, with kills, power cuts and a full, failing or slow disk.
+- Saves that are copied in or garbled during a game, against a plain model.
 
 ## The code
 | In src/ | What it has |

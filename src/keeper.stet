@@ -20,7 +20,8 @@ pub port Saves {
   // Has a change to the current egg saved soon.
   record(take change: Change)
 
-  // Waits until what was recorded has been saved, or saving it has failed.
+  // Waits until what was recorded has been saved, or saving it has failed. Even with nothing new,
+  // it checks that the file still has the save.
   flush() within forever -> tried
 
   // Whether the player should be told "Not saved".
@@ -45,11 +46,28 @@ const recorded = tasks.Notify.new()
 // Wakes when `Saves.is_failing` changes.
 pub const status_changed = tasks.Notify.new()
 
-// `since` is the time of the oldest unsaved change that this one stands for.
-data Entry { change: Change, made: Moment, since: MonotonicTime }
+// With no change, the file is only checked. `since` is the time of the oldest entry that this one
+// stands for.
+data Entry { change: Change?, made: Moment, since: MonotonicTime }
 
-// What isn't saved yet. Each change takes the place of all before it.
-type Backlog { waiting: Entry? = none, writing: Entry? = none, has_failed: Bool = false }
+fn Entry.new(take change: Change?) -> Entry {
+  Entry { change, made: Clock.now(), since: Clock.monotonic() }
+}
+
+// Each change takes the place of all before it.
+fn merged(take earlier: Entry?, take later: Entry) -> Entry {
+  first = earlier else return later
+  if later.change is none { first } else { Entry { ..later, since: first.since } }
+}
+
+// What isn't saved yet.
+type Backlog {
+  waiting: Entry? = none,
+  writing: Entry? = none,
+  has_failed: Bool = false,
+  // There was trouble as this egg was entered, and no change has been saved since.
+  is_in_doubt: Bool = false,
+}
 
 shared port Unsaved = Backlog {
   add,
@@ -58,43 +76,45 @@ shared port Unsaved = Backlog {
   begin_write,
   end_write,
   check_age,
-  set_failing,
-  clear,
+  start_over,
 }
 
 default Unsaved = Backlog {}
 
 fn Backlog.add(edit self, take entry: Entry) {
-  @waiting = Entry { ..entry, since: @waiting?.since else entry.since }
+  @waiting = merged(@waiting.take(), entry)
   recorded.wake_all()
 }
 
 fn Backlog.is_empty(self) -> Bool { @waiting is none and @writing is none }
 
-fn Backlog.is_failing(self) -> Bool { @has_failed }
-
-fn Backlog.set_failing(edit self, has_failed: Bool) {
-  if has_failed != @has_failed { status_changed.wake_all() }
-  @has_failed = has_failed
-}
+fn Backlog.is_failing(self) -> Bool { @has_failed or @is_in_doubt }
 
 fn Backlog.check_age(edit self, now: MonotonicTime) {
   since = @writing?.since else @waiting?.since else return
-  if now - since >= overdue_after { @set_failing(true) }
+  if now - since >= overdue_after and not @has_failed {
+    @has_failed = true
+    status_changed.wake_all()
+  }
 }
 
 fn Backlog.begin_write(edit self) -> Entry? {
-  if @waiting is not none { @writing = @waiting.take() }
+  if @waiting.take() is some(next) { @writing = merged(@writing.take(), next) }
   @writing
 }
 
 // A change that failed stays, to be tried again.
 fn Backlog.end_write(edit self, has_worked: Bool) {
-  if has_worked { @writing = none }
-  @set_failing(not has_worked)
+  if has_worked and @writing.take()?.change is not none { @is_in_doubt = false }
+  @has_failed = not has_worked
+  status_changed.wake_all()
 }
 
-fn Backlog.clear(edit self) { (@waiting, @writing) = (none, none) }
+// What couldn't be saved of the last egg is dropped, but the player still has to be told.
+fn Backlog.start_over(edit self, began_well: Bool) {
+  self = Backlog { is_in_doubt: @is_failing() or not began_well }
+  status_changed.wake_all()
+}
 
 pub type Request = save | enter(EggNumber)
 pub type Reply = done | entered(Start) | in_use
@@ -105,19 +125,21 @@ pub shared port Requests = mailbox.Mailbox<Request, Reply>
 fn serve() {
   var current: Visit? = none
   mailbox.serve(Requests, request => {
-    if edit current is some(stay) { save_backlog(edit stay) }
+    save_backlog(edit current)
     :enter(egg) = request else return :done
     (next, start) = Visit.begin(egg) catch InUse(_) { return :in_use }
-    Unsaved.clear()
-    if not next.is_in_step { Unsaved.set_failing(true) }
+    Unsaved.start_over(next.began_well)
     current = next
     :entered(start)
   })
 }
 
-fn save_backlog(edit current: Visit) {
+fn save_backlog(edit current: Visit?) {
   entry = Unsaved.begin_write() else return
-  current.save(entry.change, entry.made) catch _ { return Unsaved.end_write(false) }
+  if edit current is some(stay) {
+    stay.save(entry.change, entry.made) catch _ { return Unsaved.end_write(false) }
+  }
+
   Unsaved.end_write(true)
 }
 
@@ -148,6 +170,7 @@ pub Keeper is Saves {
   }
 
   fn enter(self, egg: EggNumber) -> Saves.enter {
+    Unsaved.add(Entry(none))
     match (mailbox.call(Requests, :enter(egg)) catch _ { return :canceled }) {
       :entered(start) => :entered(start)
       :in_use => :in_use
@@ -155,11 +178,10 @@ pub Keeper is Saves {
     }
   }
 
-  fn record(self, take change: Change) {
-    Unsaved.add(Entry { change, made: Clock.now(), since: Clock.monotonic() })
-  }
+  fn record(self, take change: Change) { Unsaved.add(Entry(change)) }
 
   fn flush(self) -> Saves.flush {
+    Unsaved.add(Entry(none))
     _ = mailbox.call(Requests, :save) catch _ { return :canceled }
     :tried
   }

@@ -10,11 +10,13 @@ pub type Visit {
   lock: Lock?,
   // What this game last read or wrote.
   saved: Save,
+  // A write that failed, and may have reached the file all the same.
+  attempted: Save? = none,
   // The latest time that this game has seen on any save. Its own are later, even if the clock
   // isn't.
   latest: Moment,
-  // Whether the file has been read under this lock, so that it holds nothing that's unknown here.
-  pub readonly is_in_step: Bool = false,
+  // Whether this began by locking the egg and reading its file.
+  pub readonly began_well: Bool = false,
 }
 
 pub data Start { game: Game, was_damaged: Bool = false }
@@ -44,7 +46,7 @@ pub fn Visit.begin(number: EggNumber) -> (Visit, Start) fails InUse {
       }
     }
 
-    visit.is_in_step = visit.lock is not none
+    visit.began_well = visit.lock is not none
   } catch _ {}  // The first save tries again.
 
   (visit, start)
@@ -63,41 +65,53 @@ fn read_playable(egg: Frozen<Egg>) -> Stored {
 // The file has a dig that this game hasn't seen, or no longer has the one that it carried on with.
 pub data Conflict {}
 
-// Writing over `stored` loses no dig that this game hasn't seen, and lowers no best score.
-spec fn may_replace(stored: Stored, known: Dig?, next: Save) -> Bool {
+// Writing `next` over `stored` loses no dig that this game hasn't seen, and lowers no best score.
+spec fn Visit.may_replace(self, stored: Stored, next: Save) -> Bool {
   if stored is :found(save) {
-    save.dig == known and if save.best is some(best) { next.best is some(kept) and kept >= best }
+    (save.dig == @saved.dig or save == @attempted)
+      and if save.best is some(best) { next.best is some(kept) and kept >= best }
   }
 }
 
-pub fn Visit.save(edit self, change: Change, now: Moment) {
+// With no change, this only writes if the file no longer has all that was saved.
+pub fn Visit.save(edit self, change: Change?, now: Moment) {
   // A lock only keeps other games out, so the file is read before each write.
   claim before Lock.write(_, next) {
     last read_playable returned stored
-      and may_replace(stored, old @saved.dig, next)
+      and (old self).may_replace(stored, next)
       and if stored is :damaged { Lock.set_aside returned _ }
   }
 
+  if change is none and @is_intact(read_playable(@egg)) { return }
   if not (@lock is some(held) and held.is_held()) {
-    (@lock, @is_in_step) = (none, false)
+    @lock = none
     @lock = folder.lock(@egg.number)
   }
 
   lock = @lock else panic("it was just taken")
-  if not @is_in_step {
-    match read_playable(@egg) {
-      :nothing => {}
-      :damaged => lock.set_aside()
-      :found(save) => @saved = caught_up(@saved, save) else fail Conflict {}
+  match read_playable(@egg) {
+    :nothing => {}
+    :damaged => lock.set_aside()
+    :found(save) => if save == @attempted {
+      @saved = save
+    } else {
+      @saved = caught_up(@saved, save) else fail Conflict {}
     }
-
-    @is_in_step = true
   }
 
   @latest = max(now, @latest + 1us)
-  next = @saved.after(change, @latest)
+  next = if change is some(made) { @saved.after(made, @latest) } else { @saved }
+  @attempted = next
   lock.write(next)
-  @saved = next
+  (@saved, @attempted) = (next, none)
+}
+
+fn Visit.is_intact(self, stored: Stored) -> Bool {
+  @attempted is none and match stored {
+    :nothing => true
+    :damaged => false
+    :found(save) => caught_up(@saved, save) == save
+  }
 }
 
 // What to build on when the file may have changed. Returns none if writing over it would lose a dig

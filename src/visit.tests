@@ -24,7 +24,7 @@ fn Visit.record(edit self, change: Change) { @save(change, Clock.now()) }
 
 test "the next visit carries on with the dig, once this one is over" {
   var (visit, start) = Visit.begin(2)
-  expect start.game.probe == cell(0, 0, 0) and not start.was_damaged and visit.is_in_step
+  expect start.game.probe == cell(0, 0, 0) and not start.was_damaged and visit.began_well
   visit.record(:dug(dig_toward(:left)))
   expect Visit.begin(2) fails InUse { egg: 2 }
   _ = take visit
@@ -51,7 +51,7 @@ test "a damaged save that couldn't be set aside at first isn't written over" {
   io.save("digs/egg-2.save", "garbled")
   Fs.denied = [each("digs/egg-2.lock", "digs/egg-2.damaged-1")]
   var (visit, start) = Visit.begin(2)
-  expect start.was_damaged and not visit.is_in_step
+  expect start.was_damaged and not visit.began_well
   expect visit.record(:opened(4)) fails _
   Fs.denied = []
   visit.record(:opened(4))

@@ -1,7 +1,8 @@
 // Whole games, whose saves are changed behind their backs.
 import io
 import server/scenarios {
-  HostProcess, main_host, read_file, read_file_bytes, remove_file, wait, write_file,
+  HostProcess, becomes_true, main_host, read_file, read_file_bytes, remove_file, set_disk_fault,
+  wait, write_file,
 }
 import ./egg { Egg }
 import ./game { Dig, Game }
@@ -69,6 +70,76 @@ test "a restored best score is kept, and saving goes on" {
     quit(game)
     expect not game.terminal_output().contains("Not saved") and game.stderr() == ""
     expect shelf_rows() == ["Egg 2  0 tags  best 1"]
+  })
+}
+
+fn remove_folder() {
+  main_host().run_function(() => io.remove_tree("digs") catch e { panic("{e}") })
+}
+
+fn remove_save_or_folder() {
+  if each(true, false) { remove_file(save_2) } else { remove_folder() }
+}
+
+test "a dig that's removed is written again, however I leave" {
+  with_folder(() => {
+    game = start_afresh()
+    play_long_dig(game)
+    wait(2s)
+    remove_save_or_folder()
+    leave(game, each(:by_q, :by_ctrl_c, :by_term, :by_hup, :by_closing))
+    expect game.stderr() == "" and shelf_rows() == ["Egg 2  1 tag"]
+  })
+}
+
+test "a best score that's removed is written again when I leave the comparison" {
+  with_folder(() => {
+    game = start_afresh()
+    play_long_dig(game)
+    press(game, "\ry", "Score: 1 of")
+    wait(2s)
+    remove_save_or_folder()
+    if each(true, false) { press(game, "n", "Egg 3") } else { quit(game) }
+    expect shelf_rows() == ["Egg 2  best 1"]
+  })
+}
+
+test "if a removed dig can't be written again, q asks, and the game keeps trying" {
+  with_folder(() => {
+    game = start_afresh()
+    play_long_dig(game)
+    wait(2s)
+    remove_save_or_folder()
+    set_disk_fault(:full)
+    press(game, "q", "Your tags will be lost")
+    press(game, "n", "Not saved")
+    set_disk_fault(:ok)
+    expect becomes_true(1s, () => not is_warned(game)) and shelf_rows() == ["Egg 2  1 tag"]
+  })
+}
+
+test "if a removed best score can't be written again, I'm told, even once I'm in the next egg" {
+  with_folder(() => {
+    game = start_afresh()
+    press(game, "\ry", "Score: 0 of")
+    remove_file(save_2)
+    set_disk_fault(:full)
+    if each(true, false) {
+      press(game, "n", "Egg 3")
+      expect is_warned(game)
+    }
+
+    quit(game)
+    expect game.stderr() == "Not saved\n"
+  })
+}
+
+test "an egg with no dig and no best score doesn't make its folder again" {
+  with_folder(() => {
+    game = start_afresh()
+    remove_folder()
+    quit(game)
+    expect game.stderr() == "" and not main_host().edit_disk(disk => disk.is_folder("digs"))
   })
 }
 

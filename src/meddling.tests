@@ -168,6 +168,8 @@ type Step =
   | copy_in(FewLetters?, FewPoints?)
   | copy_in_best(FewPoints?)
   | garble
+  | remove_save
+  | remove_folder
 
 type Steps = List<Step> where it.size <= 6
 type Leaving = by_q | by_ctrl_c | by_term | by_hup | by_closing | by_n
@@ -177,8 +179,9 @@ data Owed {
   // What the game last read or saved, and what it has now.
   synced: Kept,
   playing: Kept,
-  // What the file has to hold. It's none if that's up to the game.
+  // What someone else has put in the file's place.
   copied: List<u8>? = none,
+  is_removed: Bool = false,
   is_unsaved: Bool = false,
   damaged: List<Text> = [],
 }
@@ -192,19 +195,26 @@ fn Owed.settle(edit self) {
     @damaged.push(garbage.utf8_lossy())
   }
 
-  (@synced, @copied, @is_unsaved) = (@playing, none, false)
+  (@synced, @copied, @is_removed, @is_unsaved) = (@playing, none, false, false)
 }
 
 fn Owed.check_folder(self) {
   if @copied is not none {
     expect read_file_bytes(save_2) == @copied
+  } else if @is_removed or @synced == Kept { letter: none, best: none } {
+    expect read_file_bytes(save_2) is none
   } else {
-    expect (kept_in(read_file_bytes(save_2)) else Kept { letter: none, best: none }) == @synced
+    expect kept_in(read_file_bytes(save_2)) == @synced
   }
 
   for index, garbage in @damaged {
     expect read_file("digs/egg-2.damaged-{index + 1}") == garbage
   }
+}
+
+fn Owed.copy_in(edit self, contents: [u8]) {
+  write_file(save_2, contents)
+  @copied = copy contents
 }
 
 fn Owed.act(edit self, game: HostProcess, step: Step) {
@@ -218,13 +228,17 @@ fn Owed.act(edit self, game: HostProcess, step: Step) {
       game.type_text("\ry")
       (@playing, @is_unsaved) = (Kept { letter: none, best: higher(@playing.best, 0) }, true)
     }
-    :copy_in(letter, best) => @copied = Kept { letter, best }.encode()
-    :copy_in_best(best) => @copied = Kept { letter: @synced.letter, best }.encode()
-    :garble => @copied = copy "garbage {@damaged.size}".bytes
-  }
-
-  if step is not (:next_letter | :open) and @copied is some(contents) {
-    write_file(save_2, contents)
+    :copy_in(letter, best) => @copy_in(Kept { letter, best }.encode())
+    :copy_in_best(best) => @copy_in(Kept { letter: @synced.letter, best }.encode())
+    :garble => @copy_in("garbage {@damaged.size}")
+    :remove_save => {
+      remove_file(save_2)
+      (@copied, @is_removed) = (none, true)
+    }
+    :remove_folder => {
+      remove_folder()
+      (@copied, @is_removed, @damaged) = (none, true, [])
+    }
   }
 }
 

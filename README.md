@@ -55,6 +55,9 @@ Saves go in the folder that `ONE_SLICE_DIR` names, or else in `.one-slice` in yo
 | Not saved | Saving has failed, or is a second behind. You can play on, the last good save stays whole, and it keeps trying while you're in that egg. Meanwhile q asks if you have tags |
 | Save was damaged | It was garbled, cut short or held a dig that couldn't happen. The egg has started afresh, and the file is kept as `egg-2.damaged-1`, or the next free number |
 
+If a save or its folder is removed while the egg is being played, the dig and the best score are
+written again by the time you leave the egg, or else the game says "Not saved".
+
 You can copy or move a save into the folder while its egg is being played. The game notices by your
 next change, or when you leave the egg.
 
@@ -64,9 +67,10 @@ next change, or when you leave the egg.
 | has the same dig | Saving goes on, and keeps the higher best score |
 | is damaged | It's kept as `egg-2.damaged-1`, or the next free number, and saving goes on |
 
-That has limits, so it's safest to restore a save while no game is in its egg.
+This has limits, so it's safest to restore or remove a save while no game is in its egg.
 - A copy that lands during a save or a discard may be written over with no warning. That's a moment on
   a quick disk, and as long as the save takes on a slow one.
+- A save that's removed after the game's last look, as you leave the egg, stays removed.
 - A copy that's only half written when the game looks is taken for a damaged one.
 - A copy that wins, or that lands between games, replaces all that the egg had. So an old backup can
   bring back a dig that you've opened, or a lower best score.
@@ -145,7 +149,7 @@ passes has all of these, and that the generator hands out no other.
 - The panel, the dialogs and putting the terminal back.
 - The shelf, eggs in use, and saving within a second and at each way of ending. Whole games run side
   by side on a simulated machine, with kills, power cuts and a full, failing or slow disk.
-- Saves that are copied in or garbled during a game, against a plain model.
+- Saves that are copied in, garbled or removed during a game, against a plain model.
 
 ## The code
 | In src/ | What it has |

@@ -75,11 +75,7 @@ pub fn Lock.is_held(self) -> Bool {
 pub fn Lock.write(self, save: Save) {
   require save.egg == @egg
 
-  if save.dig is none and save.best is none {
-    io.remove(save_path(@egg))
-  } else {
-    io.save(save_path(@egg), save.encode())
-  }
+  if save.is_empty() { io.remove(save_path(@egg)) } else { io.save(save_path(@egg), save.encode()) }
 }
 
 // Gives the save the first free name of egg-2.damaged-1, egg-2.damaged-2 and so on.

@@ -150,6 +150,8 @@ type FewPoints = Int where 0 <= it <= 2
 // A dig here is the start of egg 2 with some letter, so the letter stands for it.
 data Kept { letter: Int?, best: Int? }
 
+fn Kept.is_empty(self) -> Bool { @letter is none and @best is none }
+
 fn Kept.encode(self) -> List<u8> {
   fresh = Game.new(Egg.new(2)).dig()
   Save { egg: 2, dig: @letter.map(letter => Dig { ..fresh, letter }), best: @best }.encode()
@@ -181,7 +183,7 @@ data Owed {
   playing: Kept,
   // What someone else has put in the file's place.
   copied: List<u8>? = none,
-  is_removed: Bool = false,
+  has_file: Bool,
   is_unsaved: Bool = false,
   damaged: List<Text> = [],
 }
@@ -195,13 +197,14 @@ fn Owed.settle(edit self) {
     @damaged.push(garbage.utf8_lossy())
   }
 
-  (@synced, @copied, @is_removed, @is_unsaved) = (@playing, none, false, false)
+  @has_file = not @playing.is_empty() or kept_in(@copied) is not none
+  (@synced, @copied, @is_unsaved) = (@playing, none, false)
 }
 
 fn Owed.check_folder(self) {
   if @copied is not none {
     expect read_file_bytes(save_2) == @copied
-  } else if @is_removed or @synced == Kept { letter: none, best: none } {
+  } else if not @has_file {
     expect read_file_bytes(save_2) is none
   } else {
     expect kept_in(read_file_bytes(save_2)) == @synced
@@ -233,11 +236,11 @@ fn Owed.act(edit self, game: HostProcess, step: Step) {
     :garble => @copy_in("garbage {@damaged.size}")
     :remove_save => {
       remove_file(save_2)
-      (@copied, @is_removed) = (none, true)
+      (@copied, @has_file) = (none, false)
     }
     :remove_folder => {
       remove_folder()
-      (@copied, @is_removed, @damaged) = (none, true, [])
+      (@copied, @has_file, @damaged) = (none, false, [])
     }
   }
 }
@@ -269,9 +272,9 @@ test "whatever happens to the save, no dig or best score is lost unless I'm told
     // With another egg on the shelf, the help doesn't come up.
     write_file("digs/egg-9.save", Save { egg: 9, best: 0 }.encode())
     first = Kept { letter, best }
-    if letter is not none or best is not none { write_file(save_2, first.encode()) }
+    if not first.is_empty() { write_file(save_2, first.encode()) }
     game = start("2")
-    var owed = Owed { synced: first, playing: first }
+    var owed = Owed { synced: first, playing: first, has_file: not first.is_empty() }
     for step in steps {
       owed.act(game, step)
       wait(1s)

@@ -17,6 +17,8 @@ pub data Save {
 
 Save is Bytes { is_saved = true }
 
+pub fn Save.is_empty(self) -> Bool { @dig is none and @best is none }
+
 pub type Change = dug(Dig) | opened(Score) | discarded
 
 pub fn Save.after(self, change: Change, now: Moment) -> Save {

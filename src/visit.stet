@@ -108,7 +108,7 @@ pub fn Visit.save(edit self, change: Change?, now: Moment) {
 
 fn Visit.is_intact(self, stored: Stored) -> Bool {
   @attempted is none and match stored {
-    :nothing => true
+    :nothing => @saved.is_empty()
     :damaged => false
     :found(save) => caught_up(@saved, save) == save
   }

@@ -8,7 +8,8 @@ import ./egg { Egg }
 import ./game { Dig, Game }
 import ./save { Save }
 import ./stage {
-  is_warned, play_long_dig, press, quit, screen, shelf_rows, start, start_afresh, with_folder,
+  discard, down, rows, save_untagged_dig, step_right_in, is_warned, play_long_dig, press, quit,
+  screen, shelf_rows, start, start_afresh, with_folder,
 }
 
 with scenarios
@@ -140,6 +141,25 @@ test "an egg with no dig and no best score doesn't make its folder again" {
     remove_folder()
     quit(game)
     expect game.stderr() == "" and not main_host().edit_disk(disk => disk.is_folder("digs"))
+  })
+}
+
+test "x doesn't discard a dig that another game has changed, until I've seen its row" {
+  with_folder(() => {
+    save_untagged_dig()
+    step_right_in("3")
+    shelf = start("", "Your shelf")
+    shelf.type_text(down)
+    (key, row) = each((" ", "Egg 2  1 tag"), ("a", "Egg 2  0 tags"))
+    other = start("2")
+    other.type_text(key)
+    quit(other)
+
+    newer = read_file_bytes(save_2)
+    press(shelf, "xy", "Egg 2 has changed")
+    expect rows(shelf) == [row, "Egg 3  0 tags"] and read_file_bytes(save_2) == newer
+    discard(shelf)
+    expect rows(shelf) == ["Egg 3  0 tags"] and not screen(shelf).contains("has changed")
   })
 }
 

@@ -36,7 +36,7 @@ pub fn quit(game: HostProcess) {
 pub fn rows(game: HostProcess) -> List<Text> {
   screen(game)
     .lines()
-    .filter(line => line.contains("Egg ") and not line.contains("in use"))
+    .filter(line => line.contains("Egg ") and not ["in use", "has changed"].any(notice => line.contains(notice)))
     .map(line => "{line.trim_chars(ascii_set_where(c => c is ' ' | '>')).trim()}")
 }
 
@@ -75,5 +75,12 @@ pub fn start_afresh() -> HostProcess {
 }
 
 pub fn play_long_dig(game: HostProcess) { press(game, long_dig, "Space removes this tag") }
+
+// Leaves a dig in egg 2 in which Space would make the first tag.
+pub fn save_untagged_dig() {
+  game = start_afresh()
+  press(game, long_dig.trim(), "x 11  y -9  z 0")
+  quit(game)
+}
 
 pub fn is_warned(game: HostProcess) -> Bool { screen(game).contains("Not saved") }

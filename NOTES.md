@@ -57,8 +57,11 @@ None.
   is never one that's in use.
 - On the shelf, x does nothing to a row with no dig. It finds that an egg is in use once I say yes,
   and if it can't discard the dig, the shelf says "Not saved". The list shows what other games
-  have changed only after a discard, but Enter and x always act on the latest save.
-- Discarding the shelf's last row starts a random egg, with the help.
+  have changed only after a discard or "Egg 2 has changed", but Enter always plays the latest save.
+- For x, a dig has changed even if it was changed back, or if its save was opened, damaged or removed.
+  A new best score alone isn't a change.
+- Discarding the shelf's last row starts a random egg, with the help. If the last row has just gone
+  by itself, the empty shelf stays, and says that the egg has changed.
 - If an egg's save couldn't be read when I started it, and later turns out to hold a dig, the saved
   dig wins, and the one that I'm playing stays "Not saved". The same goes if another game changed
   the egg's dig while mine couldn't mark the egg as in use.

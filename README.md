@@ -52,6 +52,7 @@ Saves go in the folder that `ONE_SLICE_DIR` names, or else in `.one-slice` in yo
 | If the game says | It means |
 |-|-|
 | Egg 2 is in use | Another game is in that egg. Different eggs can be played at once |
+| Egg 2 has changed | Its dig changed after the shelf was listed, so x discarded nothing. The shelf is now up to date |
 | Not saved | Saving has failed, or is a second behind. You can play on, the last good save stays whole, and it keeps trying while you're in that egg. Meanwhile q asks if you have tags |
 | Save was damaged | It was garbled, cut short or held a dig that couldn't happen. The egg has started afresh, and the file is kept as `egg-2.damaged-1`, or the next free number |
 
@@ -123,6 +124,8 @@ Of saving, only these parts are proved:
 - A new save's best score is never lower than that of the save it's made from.
 - A game reads the file before each write. It doesn't write if that has a dig other than the one it
   last read or wrote, or until a damaged file is set aside. It writes no lower a best score than it read.
+- A discard only writes over a save that has the 64-bit fingerprint of the row that it's given, and it
+  keeps the best score. That a changed dig has another fingerprint is only tested.
 
 The rest of saving is only tested: reading and writing the files, waiting for the disk, which score
 is recorded, the warnings, and that a number always makes the same egg. So it isn't proved that your

@@ -12,7 +12,7 @@ import ./visit { Start, Visit }
 pub port Saves {
   shelf() within forever -> rows(List<Row>)
 
-  discard(egg: EggNumber) within forever -> discarded | in_use | failed
+  discard(row: Row) within forever -> discarded | changed | in_use | failed
 
   // Leaves the current egg for this one, unless it's in use.
   enter(egg: EggNumber) within forever -> entered(Start) | in_use
@@ -161,12 +161,12 @@ pub data Keeper {}
 pub Keeper is Saves {
   fn shelf(self) -> Saves.shelf { :rows(shelf.read_rows()) }
 
-  fn discard(self, egg: EggNumber) -> Saves.discard {
-    visit.discard(egg) catch e {
+  fn discard(self, row: Row) -> Saves.discard {
+    is_discarded = visit.discard(row) catch e {
       return if e is InUse(_) { :in_use } else { :failed }
     }
 
-    :discarded
+    if is_discarded { :discarded } else { :changed }
   }
 
   fn enter(self, egg: EggNumber) -> Saves.enter {

@@ -1,6 +1,7 @@
 // What's kept of one egg, and how that's written as bytes.
 import bytes { Bytes }
 import crc
+import xxh
 import ./egg { EggNumber }
 import ./game { Dig }
 
@@ -18,6 +19,9 @@ pub data Save {
 Save is Bytes { is_saved = true }
 
 pub fn Save.is_empty(self) -> Bool { @dig is none and @best is none }
+
+// Changes whenever the dig does, even if that's then changed back.
+pub fn Save.fingerprint(self) -> u64 { xxh.xxh64(bytes.encode(Save { ..self, best: none })) }
 
 pub type Change = dug(Dig) | opened(Score) | discarded
 

@@ -294,11 +294,13 @@ test "discarding the last row starts a random egg" {
   })
 }
 
-test "the shelf can't play or discard an egg that's in use, and then acts on its latest save" {
+test "the shelf can't play or discard an egg that's in use, and says that before any change" {
   with_folder(() => {
     first = first_dig()
     wait(1s)
     game = start("", "Your shelf")
+    press(first, "]", "Letter  C")
+    wait(1s)
     press(game, each("\r", "xy"), "Egg 2 is in use")
     expect rows(game) == ["Egg 2  1 tag"] and shelf_rows() == rows(game)
 
@@ -306,6 +308,7 @@ test "the shelf can't play or discard an egg that's in use, and then acts on its
     quit(first)
     discard(game)
     expect rows(game) == ["Egg 2  best 1"] and not screen(game).contains("in use")
+    expect screen(game).contains("Egg 2 has changed")
   })
 }
 

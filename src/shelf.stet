@@ -4,10 +4,15 @@ import ./folder
 import ./save { Save, Score }
 
 // `tag_count` is none if there's no dig.
-pub data Row { egg: EggNumber, tag_count: Size?, best: Score? }
+pub data Row { egg: EggNumber, tag_count: Size?, best: Score?, fingerprint: u64 }
 
 fn row_of(save: Save) -> Row {
-  Row { egg: save.egg, tag_count: save.dig?.tags.size, best: save.best }
+  Row {
+    egg: save.egg,
+    tag_count: save.dig?.tags.size,
+    best: save.best,
+    fingerprint: save.fingerprint(),
+  }
 }
 
 // The egg that was played last comes first.

@@ -11,9 +11,9 @@ fn listed() -> List<Text> { read_rows().map(row => row.text()) }
 
 fn put(save: Save) { folder.lock(save.egg).write(save) }
 
-expect Row { egg: 2, tag_count: 4, best: 14 }.text() == "Egg 2  4 tags  best 14"
-expect Row { egg: 2, tag_count: 1, best: none }.text() == "Egg 2  1 tag"
-expect Row { egg: 2, tag_count: none, best: 0 }.text() == "Egg 2  best 0"
+expect Row { egg: 2, tag_count: 4, best: 14, fingerprint: 0 }.text() == "Egg 2  4 tags  best 14"
+expect Row { egg: 2, tag_count: 1, best: none, fingerprint: 0 }.text() == "Egg 2  1 tag"
+expect Row { egg: 2, tag_count: none, best: 0, fingerprint: 0 }.text() == "Egg 2  best 0"
 
 test "the latest egg comes first, and eggs that tie go by number" {
   expect listed() == []

@@ -1,7 +1,6 @@
 // The screen on which the player chooses an egg.
 import extra/term_ui as ui
 import ./app { App }
-import ./egg { EggNumber }
 import ./folder { InUse }
 import ./keeper { Saves, read_shelf }
 import ./palette { accent, muted }
@@ -11,8 +10,8 @@ import ./view { ask }
 pub data Shelf {
   rows: List<Row>,
   selected: Size = 0,
-  // The egg whose dig the player is being asked about.
-  discarding: EggNumber? = none,
+  // The row whose dig the player is being asked about.
+  discarding: Row? = none,
   notice: Text? = none,
 }
 
@@ -32,25 +31,30 @@ pub fn show(edit shelf: Shelf) -> App? {
 }
 
 fn handle_keys(edit shelf: Shelf) -> App? {
-  if shelf.discarding is some(egg) {
-    is_confirmed = try ask("Discard the dig in egg {egg}?", "Any best score is kept.")
+  if shelf.discarding is some(row) {
+    is_confirmed = try ask("Discard the dig in egg {row.egg}?", "Any best score is kept.")
     shelf.discarding = none
-    return if is_confirmed { discard(edit shelf, egg) } else { none }
+    return if is_confirmed { discard(edit shelf, row) } else { none }
   }
 
   if ui.is_pressed(:char('q')) { ui.quit() }
   if ui.is_pressed(:char('n')) { return App.enter_random() }
   row = try shelf.rows.get(shelf.selected)
   if ui.is_pressed(:enter) { return App.enter(row.egg) }
-  if ui.is_pressed(:char('x')) and row.tag_count is not none { shelf.discarding = row.egg }
+  if ui.is_pressed(:char('x')) and row.tag_count is not none { shelf.discarding = row }
   none
 }
 
-// Returns a random egg if that leaves the shelf empty.
-fn discard(edit shelf: Shelf, egg: EggNumber) -> App? {
-  match Saves.discard(egg) {
+// Returns a random egg if discarding the dig leaves the shelf empty.
+fn discard(edit shelf: Shelf, row: Row) -> App? {
+  match Saves.discard(row) {
     :discarded => (shelf.rows, shelf.notice) = (read_shelf(), none)
-    :in_use => fail InUse { egg }
+    :changed => {
+      (shelf.rows, shelf.notice) = (read_shelf(), "Egg {row.egg} has changed")
+      shelf.selected = shelf.rows.find_where(each => each.egg == row.egg) else shelf.selected
+      return none
+    }
+    :in_use => fail InUse { egg: row.egg }
     :failed => shelf.notice = "Not saved"
     :timed_out | :canceled | :malformed => fail NoAnswer {}
   }

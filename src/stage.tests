@@ -36,7 +36,10 @@ pub fn quit(game: HostProcess) {
 pub fn rows(game: HostProcess) -> List<Text> {
   screen(game)
     .lines()
-    .filter(line => line.contains("Egg ") and not ["in use", "has changed"].any(notice => line.contains(notice)))
+    .filter(
+      line => line.contains("Egg ")
+        and not ["in use", "has changed"].any(notice => line.contains(notice))
+    )
     .map(line => "{line.trim_chars(ascii_set_where(c => c is ' ' | '>')).trim()}")
 }
 

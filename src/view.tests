@@ -21,7 +21,7 @@ shared type FakeSaves { changes: List<Change> = [], is_broken: Bool = false }
 
 FakeSaves is Saves {
   fn shelf(self) -> Saves.shelf { :rows([]) }
-  fn discard(self, _egg: EggNumber) -> Saves.discard { :discarded }
+  fn discard(self, _row: Row) -> Saves.discard { :discarded }
   fn enter(self, egg: EggNumber) -> Saves.enter { :entered(Start { game: App.new(egg).game }) }
   fn record(edit self, take change: Change) { @changes.push(change) }
   fn flush(self) -> Saves.flush { :tried }
@@ -458,6 +458,7 @@ test "a random egg is neither on the shelf nor in use" {
     egg: u32(egg),
     tag_count: 0,
     best: none,
+    fingerprint: 0,
   })))
 
   Saves.enter.answer_next(:in_use)

@@ -3,6 +3,7 @@ import ./egg { Egg, EggNumber }
 import ./folder { InUse, Lock, Stored }
 import ./game { Dig, Game }
 import ./save { Change, Save }
+import ./shelf { Row }
 
 pub type Visit {
   egg: Frozen<Egg>,
@@ -130,8 +131,18 @@ fn caught_up(known: Save, found: Save) -> Save? {
   }
 }
 
-// The save is read again here, since another game may have changed it since the shelf was listed.
-pub fn discard(egg: EggNumber) {
-  lock = folder.lock(egg)
-  if folder.read(egg) is :found(save) { lock.write(save.after(:discarded, save.played)) }
+// Returns false, and leaves the file alone, if the dig has changed since this row was listed.
+pub fn discard(row: Row) -> Bool {
+  claim before Lock.write(_, next) {
+    last folder.read returned stored
+      and stored is :found(save)
+      and save.fingerprint() == row.fingerprint
+      and next.best == save.best
+  }
+
+  lock = folder.lock(row.egg)
+  :found(save) = folder.read(row.egg) else return false
+  if save.fingerprint() != row.fingerprint { return false }
+  lock.write(save.after(:discarded, save.played))
+  true
 }

@@ -1,65 +1,12 @@
 // Types into the built program, PROGRAM, on terminals of its own, and checks what it draws.
-import exec
 import io
-import net
-import settings
 import tasks
-import unix
-import extra/tui
 import /src/egg { Egg }
 import /src/game { Dig, Game }
 import /src/regions { flood, neighbors }
 import /src/save { Save }
 import /src/tags { letter_count }
-
-// `screen` is a terminal emulator.
-type Run { child: exec.Child, screen: tui.Pane }
-
-fn Run.terminal(self) -> net.ConnId { Exec.stream(@child, :input) else panic("it has no terminal") }
-
-fn start(egg: u32?, expected: Str) -> Run {
-  program = settings.program("PROGRAM") else panic("PROGRAM isn't set")
-  options = exec.Start {
-    input: :terminal,
-    output: :terminal,
-    error: :terminal,
-    rows: 24,
-    columns: 80,
-    input_permit: exec.any_input(),
-    settings: [exec.EnvVar { name: "ONE_SLICE_DIR", value: "saves/digs" }],
-  }
-
-  command: exec.Command = if egg is some(number) { "{program} {number}" } else { "{program}" }
-  :started(child) = exec.start(command, options) else panic("it didn't start")
-  var run = Run { child, screen: tui.Pane.new(80, 24, 0) }
-  run.press("", expected)
-  run
-}
-
-// Types the keys, and plays the program's output on the screen until that shows `text`.
-fn Run.press(edit self, keys: Str, text: Str) {
-  if not keys.is_empty() { @terminal().add(keys.bytes) }
-  while not @screen.frame(0).text().contains(text) {
-    output = tasks.limit_waits(10s, () => @terminal().next()) catch _ { none }
-    _ = @screen.push(output else panic("it didn't show {text}, but {@screen.frame(0).text()}"))
-  }
-}
-
-fn Run.wait_for_end(self) -> exec.StopResult {
-  // Read to the end, since it can't end while the terminal's buffer is full.
-  while tasks.limit_waits(10s, () => @terminal().next()) is not none {}
-  exec.wait_for_end(@child)
-}
-
-fn Run.quit(self) {
-  @terminal().add("q".bytes)
-  if not @wait_for_end() is :exited(0) { panic("it didn't end cleanly") }
-}
-
-fn Run.stop(self, signal: unix.SignalKind) {
-  if Exec.signal(@child, signal, false) is not :done { panic("it had already ended") }
-  _ = @wait_for_end()
-}
+import ./on_terminal { start }
 
 // Each game moves one cell on from where the last one was stopped.
 fn stop_and_come_back() {

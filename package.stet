@@ -4,4 +4,4 @@ stet 55 sha384:26ddffcae810c9e652173bd82c143449b901fbec22662ef3d37be99e9c436ea6b
 limits src/main.stet
   may edit $HOME/.one-slice, $ONE_SLICE_DIR
   may run nothing
-  only src/folder, test/run may use files
+  only src/folder, test/run, test/slow_disk may use files

@@ -16,9 +16,9 @@ pub fn screen(game: HostProcess) -> Text {
 }
 
 // Types the keys, and waits for the screen to show the text.
-pub fn press(game: HostProcess, keys: Str, expected: Str) {
+pub fn press(game: HostProcess, keys: Str, expected: Str, patience: Duration = 1s) {
   game.type_text(keys)
-  expect becomes_true(1s, () => screen(game).contains(expected))
+  expect becomes_true(patience, () => screen(game).contains(expected))
 }
 
 pub fn start(egg: Str, expected: Str = "q quit") -> HostProcess {

@@ -1,6 +1,8 @@
 // Whole games on a disk that keeps them waiting.
-import server/scenarios { becomes_true, set_disk_fault, wait }
-import ./stage { is_warned, press, save_untagged_dig, shelf_rows, start, start_afresh, with_folder }
+import server/scenarios { becomes_true, consistently, remove_file, set_disk_fault, wait }
+import ./stage {
+  is_warned, press, save_untagged_dig, shelf_rows, start, start_afresh, stored_2, with_folder,
+}
 
 with scenarios
 
@@ -29,5 +31,122 @@ test "a step shows at once while the disk is stuck" {
     expect becomes_true(590ms, () => is_warned(game))
     set_disk_fault(:ok)
     expect becomes_true(1s, () => not is_warned(game)) and shelf_rows() == ["Egg 2  0 tags"]
+  })
+}
+
+fn hold_up_the_disk() { set_disk_fault(each(:slow(3s), :stalled("digs"))) }
+
+test "no key of play waits, whenever it's pressed and however the disk is slow" {
+  set_time_limit(120s)
+  with_folder(() => {
+    save_untagged_dig()
+    game = start("2")
+    hold_up_the_disk()
+    pause = each(70ms, 700ms)
+    for (key, expected) in [
+      (" ", "Letter  A  1 tag"),
+      ("a", "x 10  y -9"),
+      ("g", "x 11  y -9"),
+      ("n", "Letter  B"),
+      ("]", "Letter  C"),
+      ("[", "Letter  B"),
+      ("\t", "across x, down z"),
+      ("1", "across x, down y"),
+      ("?", "Press Space to explore"),
+      (" ", "Your skeleton"),
+      ("\r", "Open the egg?"),
+    ] {
+      press(game, key, expected, 10ms)
+      wait(pause)
+    }
+
+    set_disk_fault(:ok)
+  })
+}
+
+table AnyKey | bytes: Str {
+  step       | "a"
+  space      | " "
+  help       | "?"
+  enter      | "\r"
+  open       | "\ry"
+  no         | "n"
+  escape     | "\x1b"
+  quit       | "q"
+  interrupt  | "\x03"
+  suspend    | "\x1a"
+}
+
+type Hundredths = Int where 0 <= it <= 100
+type Presses = List<(Hundredths, AnyKey)> where it.size <= 5
+
+// Makes a change that can't be saved yet, and presses each key at its time in the next second.
+fn expect_warning_despite(presses: [(Hundredths, AnyKey)]) {
+  with_folder(() => {
+    game = start_afresh()
+    hold_up_the_disk()
+    game.type_text("]")
+    var now = 0
+    for (time, key) in presses.sorted_by(((at, _)) => at) {
+      wait(10ms * (time - now))
+      now = time
+      game.type_text(key.bytes)
+    }
+
+    wait(10ms * (100 - now))
+    expect consistently(2s, () => is_warned(game))
+    set_disk_fault(:ok)
+    expect becomes_true(10s, () => not is_warned(game))
+    expect game.stderr() == "" and (stored_2().dig?.letter == 1 or stored_2().best == 0)
+  })
+}
+
+test "no one key keeps the warning from showing within a second" {
+  set_time_limit(120s)
+  expect_warning_despite([(each(0, 40, 84), each(AnyKey.all))])
+}
+
+test "nor does any run of keys" (presses: Presses) {
+  set_time_limit(120s)
+  expect_warning_despite(presses)
+}
+
+test "the warning shows while a removed save is slowly written again, however I leave" {
+  with_folder(() => {
+    game = start_afresh()
+    press(game, "\ry", "Egg 2 held")
+    remove_file("digs/egg-2.save")
+    set_disk_fault(:slow(3s))
+    key = each("n", "q", "\x03")
+    press(game, key, "Not saved")
+    if key == "n" {
+      press(game, "", "Egg 3", 10s)
+    } else {
+      expect game.wait_for_exit(10s) is not none
+    }
+
+    expect not is_warned(game) and game.stderr() == "" and stored_2().best == 0
+  })
+}
+
+test "the warning stays up while one slow save follows another" {
+  with_folder(() => {
+    game = start_afresh()
+    set_disk_fault(:slow(1010ms))
+    press(game, "]", "Not saved")
+    game.type_text("]")
+    wait(10s)
+    expect not is_warned(game) and stored_2().dig?.letter == 2
+    expect game.terminal_output().count("Not saved") == 1
+  })
+}
+
+test "if a signal ends the game before a slow save does, I'm told" {
+  with_folder(() => {
+    game = start_afresh()
+    set_disk_fault(:slow(10s))
+    press(game, "]", "Letter  B")
+    game.signal(:term)
+    expect game.wait_for_exit(1m) is not none and game.stderr().contains("Not saved")
   })
 }

@@ -1,4 +1,5 @@
 // Saves the game in the background, so that no key waits for the disk.
+import cores
 import tasks
 import server/mailbox
 import ./egg { EggNumber }
@@ -69,7 +70,7 @@ type Backlog {
   is_in_doubt: Bool = false,
 }
 
-shared port Unsaved = Backlog {
+locked port Unsaved = Backlog {
   add,
   is_empty,
   is_failing,
@@ -119,7 +120,10 @@ fn Backlog.start_over(edit self, began_well: Bool) {
 pub type Request = save | enter(EggNumber)
 pub type Reply = done | entered(Start) | in_use
 
-pub shared port Requests = mailbox.Mailbox<Request, Reply>
+pub locked port Requests = mailbox.Mailbox<Request, Reply>
+
+data Writer {}
+locked port Threads = cores.Crew<Writer>
 
 // One task has the lock and does all the writing, so an older save can't land after a newer one.
 fn serve() {
@@ -189,5 +193,40 @@ pub Keeper is Saves {
   fn is_failing(self) -> Bool { Unsaved.is_failing() }
 }
 
-// A Keeper only works while this is running, which it does until it's canceled.
-pub fn run() { _ = tasks.all(serve, autosave, watch) }
+// This outlasts a signal, so that the last changes can be saved. It ends when `Requests` is closed.
+fn write_until_closed() {
+  tasks.uncanceled(forever, () => tasks.cancel_when(serve, autosave))
+}
+
+// If the system refuses a thread, it's better to have keys wait than not to save.
+fn start_writer() {
+  if not Threads.start(Writer {}) { write_until_closed() }
+}
+
+// A Keeper only works inside this, which only main's own task can call.
+//
+// A slow write blocks its whole thread, so the writer has one to itself. `cores.without_blocking`
+// wouldn't do, since a rename still blocks there when the program's files are limited.
+pub inline fn run_beside<R: Copy + Owned, E: Copy>(play: concurrent fn() -> R fails E) -> R
+    fails E {
+  with Threads = cores.Crew<Writer>.new() {
+    cores.with_threads(
+      Threads,
+      () => tasks.cancel_when(
+        () => close_after(play),
+        () => { _ = tasks.all(start_writer, watch) },
+      ),
+      _ => write_until_closed(),
+    )
+  }
+}
+
+fn close_after<R: Owned, E>(play: fn() -> R fails E) -> R fails E {
+  outcome = play() catch e {
+    Requests.close()
+    fail e
+  }
+
+  Requests.close()
+  outcome
+}

@@ -4,7 +4,6 @@
 import cli
 import io
 import screen_io { ScreenIo }
-import tasks
 import terminal
 import extra/term_ui as ui
 import server/mailbox
@@ -42,11 +41,13 @@ SavingScreen is ScreenIo {
 
 // Takes over the terminal, plays until the game ends, and then puts the terminal back.
 fn run_on_screen(egg: EggNumber?) -> ui.Ending {
-  (ending, received) = terminal.full_screen(time_to_stop, screen => with ScreenIo = screen.io() {
-    with ScreenIo = SavingScreen {} {
-      play(egg) catch NoAnswer(_) { :interrupted }
+  (ending, received) = terminal.full_screen(time_to_stop, screen => keeper.run_beside(() => {
+    with ScreenIo = screen.io() {
+      with ScreenIo = SavingScreen {} {
+        play(egg) catch NoAnswer(_) { :interrupted }
+      }
     }
-  })
+  }))
 
   // If a signal stopped the program, it exits by that signal once main has returned.
   if received is some(signal) { Signals.exit_with_signal(signal) }
@@ -78,9 +79,7 @@ fn main() -> u8 {
   options = cli.read<Options>("one-slice") catch e { return cli.report(e) }
   ending = {
     if options.egg is some(egg) { check_free(egg) }
-    with keeper.Requests = mailbox.new(), Saves = Keeper {} {
-      tasks.cancel_when(() => run_on_screen(options.egg), keeper.run)
-    }
+    with keeper.Requests = mailbox.new(), Saves = Keeper {} { run_on_screen(options.egg) }
   } catch e {
     if e is InUse(in_use) { return io.report(1, "{in_use}") }
     return io.report(1, "one-slice: can't use the terminal: {e}")

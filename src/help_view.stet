@@ -1,6 +1,6 @@
 // The page that explains the game.
 import extra/term_ui as ui
-import ./palette { accent, muted }
+import ./palette { accent, muted, warning }
 
 const story = [
   "Your probe @> is in a fossil egg. You see one flat slice, in which bones are white spots and hollows are dark. At a dead end, swing the slice.",
@@ -19,7 +19,8 @@ const keys = [
   ("Enter", "open the egg, and compare the skeletons"),
 ]
 
-pub fn show() {
+// The help covers the panel, so it gives the warning in the panel's place.
+pub fn show(is_behind: Bool) {
   for paragraph in story { ui.text(paragraph) }
   ui.column(() => {
     for (key, action) in keys {
@@ -29,6 +30,14 @@ pub fn show() {
       })
     }
 
-    ui.label("Digs are saved as you play. Press Space to explore, or q to quit.", style: muted)
+    ui.row(gap: 1, () => {
+      if is_behind {
+        ui.label("Not saved.", style: warning)
+      } else {
+        ui.label("Digs are saved as you play.", style: muted)
+      }
+
+      ui.label("Press Space to explore, or q to quit.", style: muted)
+    })
   })
 }

@@ -27,6 +27,9 @@ pub port Saves {
 
   // Whether the player should be told "Not saved".
   is_failing() readonly -> Bool
+
+  // Whether that's about something that's unsaved now, and not about how the egg was entered.
+  is_behind() readonly -> Bool
 }
 
 pub fn read_shelf() -> List<Row> {
@@ -66,6 +69,7 @@ type Backlog {
   waiting: Entry? = none,
   writing: Entry? = none,
   has_failed: Bool = false,
+  is_overdue: Bool = false,
   // There was trouble as this egg was entered, and no change has been saved since.
   is_in_doubt: Bool = false,
 }
@@ -74,6 +78,7 @@ locked port Unsaved = Backlog {
   add,
   is_empty,
   is_failing,
+  is_behind,
   begin_write,
   end_write,
   check_age,
@@ -89,14 +94,15 @@ fn Backlog.add(edit self, take entry: Entry) {
 
 fn Backlog.is_empty(self) -> Bool { @waiting is none and @writing is none }
 
-fn Backlog.is_failing(self) -> Bool { @has_failed or @is_in_doubt }
+fn Backlog.is_failing(self) -> Bool { @is_behind() or @is_in_doubt }
+
+fn Backlog.is_behind(self) -> Bool { @has_failed or @is_overdue }
 
 fn Backlog.check_age(edit self, now: MonotonicTime) {
-  since = @writing?.since else @waiting?.since else return
-  if now - since >= overdue_after and not @has_failed {
-    @has_failed = true
-    status_changed.wake_all()
-  }
+  is_overdue =
+    (@writing?.since else @waiting?.since) is some(since) and now - since >= overdue_after
+  if is_overdue != @is_overdue { status_changed.wake_all() }
+  @is_overdue = is_overdue
 }
 
 fn Backlog.begin_write(edit self) -> Entry? {
@@ -105,9 +111,10 @@ fn Backlog.begin_write(edit self) -> Entry? {
 }
 
 // A change that failed stays, to be tried again.
-fn Backlog.end_write(edit self, has_worked: Bool) {
+fn Backlog.end_write(edit self, has_worked: Bool, now: MonotonicTime) {
   if has_worked and @writing.take()?.change is not none { @is_in_doubt = false }
   @has_failed = not has_worked
+  @check_age(now)
   status_changed.wake_all()
 }
 
@@ -140,11 +147,12 @@ fn serve() {
 
 fn save_backlog(edit current: Visit?) {
   entry = Unsaved.begin_write() else return
+  var has_worked = true
   if edit current is some(stay) {
-    stay.save(entry.change, entry.made) catch _ { return Unsaved.end_write(false) }
+    stay.save(entry.change, entry.made) catch _ { has_worked = false }
   }
 
-  Unsaved.end_write(true)
+  Unsaved.end_write(has_worked, Clock.monotonic())
 }
 
 fn autosave() {
@@ -191,6 +199,7 @@ pub Keeper is Saves {
   }
 
   fn is_failing(self) -> Bool { Unsaved.is_failing() }
+  fn is_behind(self) -> Bool { Unsaved.is_behind() }
 }
 
 // This outlasts a signal, so that the last changes can be saved. It ends when `Requests` is closed.

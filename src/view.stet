@@ -78,7 +78,7 @@ fn warnings(app: App) -> List<Text> {
 
 fn help(edit app: App) {
   ui.dialog("help", "One Slice of Stone", width: :fixed(78), gap: 1, () => {
-    help_view.show()
+    help_view.show(Saves.is_behind())
     if closing_keys.any(key => ui.is_pressed(key)) { app.screen = :exploring }
     handle_quit(edit app)
   })

@@ -26,6 +26,7 @@ FakeSaves is Saves {
   fn record(edit self, take change: Change) { @changes.push(change) }
   fn flush(self) -> Saves.flush { :tried }
   fn is_failing(self) -> Bool { @is_broken }
+  fn is_behind(self) -> Bool { @is_broken }
 }
 
 with Saves = FakeSaves {}

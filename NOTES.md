@@ -27,6 +27,7 @@ None.
 14. g adds no dot, and changes neither my tags nor my letter.
 15. Short of a kill or README.md's limits, the game drops no dig or best score unless I chose that or
     was told.
+16. No key of play waits for the disk.
 
 ## Other rules
 - The probe can't enter bone. It tags a bone that it touches.
@@ -51,6 +52,10 @@ None.
   spots belong together. Only its last hint, toward a bone with no tag, may give that away.
 - Opening the egg is final, so it asks first. Quitting with q saves first, and asks only if that
   fails and there are tags to lose. It never asks in the comparison, and nor does Ctrl-C.
+- q, Ctrl-C, Ctrl-Z and n in the comparison all wait for the save. If that takes over a tenth of a
+  second, the screen says "Waiting for the save", and meanwhile keys do nothing, except that Ctrl-C
+  ends the game once the wait is over. A signal waits five seconds at most.
+- The shelf's keys and starting an egg aren't keys of play, and may wait for the disk.
 - A dig that I change and then change back is still a dig. Starting an egg or discarding its dig
   doesn't move it on the shelf, and setting the clock back doesn't bury what I play next.
 - A game is in its egg until it quits or starts another, so through the comparison too. A random egg

@@ -14,9 +14,14 @@ pub data Turn { around: Int = 0, over: Int = 0 }
 
 pub type Screen = help | exploring | confirming_finish | confirming_quit | comparing(Verdict, Turn)
 
+// What the player has asked for, which has to wait until the save has worked or failed.
+pub type Goal = quit_or_ask | quit | interrupt | suspend | next_egg
+
 pub data App {
   game: Game,
   screen: Screen = :exploring,
+  waiting_to: Goal? = none,
+  was_interrupted: Bool = false,
   swing: Swing? = none,
   // Why the egg started afresh, or why the next one couldn't be started.
   notice: Text? = none,
@@ -85,12 +90,15 @@ pub fn App.finish(edit self) {
   }
 
   claim if old @screen is not :comparing(_, _) and @screen is :comparing(_, _) {
-    Saves.flush returned :tried
+    Saves.wait_for_flush returned :tried
   }
 
   verdict = judge(@game.egg.value, @game.tags)
   Saves.record(:opened(verdict.score()))
-  if Saves.flush() is :tried { (@screen, @notice) = (:comparing(verdict, Turn {}), none) }
+  Saves.flush()
+  if Saves.wait_for_flush(forever) is :tried {
+    (@screen, @notice) = (:comparing(verdict, Turn {}), none)
+  }
 }
 
 // The first egg comes after the last.

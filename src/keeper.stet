@@ -15,15 +15,19 @@ pub port Saves {
 
   discard(row: Row) within forever -> discarded | changed | in_use | failed
 
-  // Leaves the current egg for this one, unless it's in use.
+  // Leaves the current egg for this one, unless it's in use. Flush the current egg first, since
+  // whatever is unsaved is dropped.
   enter(egg: EggNumber) within forever -> entered(Start) | in_use
 
   // Has a change to the current egg saved soon.
   record(take change: Change)
 
-  // Waits until what was recorded has been saved, or saving it has failed. Even with nothing new,
-  // it checks that the file still has the save.
-  flush() within forever -> tried
+  // Has what was recorded saved at once. Even with nothing new, the file is checked, and written
+  // again if it no longer has the save.
+  flush()
+
+  // Waits at most this long for the flush to work or fail.
+  wait_for_flush(patience: Duration) within forever -> tried | under_way
 
   // Whether the player should be told "Not saved".
   is_failing() readonly -> Bool
@@ -40,14 +44,14 @@ pub fn read_shelf() -> List<Row> {
 // Keys that come in this time share a save.
 const save_delay = 200ms
 
-// The player is told of a change that's still unsaved at the first check after this long, which is
-// within a second.
-const overdue_after = 850ms
-const check_interval = 100ms
+// The player is told of a change that's still unsaved at the first check after this long. That's
+// within a second, even if a key that leaves the egg holds the screen up for a moment.
+const overdue_after = 800ms
+const check_interval = 50ms
 
 const recorded = tasks.Notify.new()
 
-// Wakes when `Saves.is_failing` changes.
+// Wakes when a save has been tried, or `Saves.is_failing` changes.
 pub const status_changed = tasks.Notify.new()
 
 // With no change, the file is only checked. `since` is the time of the oldest entry that this one
@@ -68,6 +72,7 @@ fn merged(take earlier: Entry?, take later: Entry) -> Entry {
 type Backlog {
   waiting: Entry? = none,
   writing: Entry? = none,
+  is_flushing: Bool = false,
   has_failed: Bool = false,
   is_overdue: Bool = false,
   // There was trouble as this egg was entered, and no change has been saved since.
@@ -76,7 +81,9 @@ type Backlog {
 
 locked port Unsaved = Backlog {
   add,
+  flush,
   is_empty,
+  is_flushing,
   is_failing,
   is_behind,
   begin_write,
@@ -91,6 +98,13 @@ fn Backlog.add(edit self, take entry: Entry) {
   @waiting = merged(@waiting.take(), entry)
   recorded.wake_all()
 }
+
+fn Backlog.flush(edit self, take check: Entry) {
+  @is_flushing = true
+  @add(check)
+}
+
+fn Backlog.is_flushing(self) -> Bool { @is_flushing }
 
 fn Backlog.is_empty(self) -> Bool { @waiting is none and @writing is none }
 
@@ -113,6 +127,7 @@ fn Backlog.begin_write(edit self) -> Entry? {
 // A change that failed stays, to be tried again.
 fn Backlog.end_write(edit self, has_worked: Bool, now: MonotonicTime) {
   if has_worked and @writing.take()?.change is not none { @is_in_doubt = false }
+  if @waiting is none { @is_flushing = false }
   @has_failed = not has_worked
   @check_age(now)
   status_changed.wake_all()
@@ -136,8 +151,11 @@ locked port Threads = cores.Crew<Writer>
 fn serve() {
   var current: Visit? = none
   mailbox.serve(Requests, request => {
-    save_backlog(edit current)
-    :enter(egg) = request else return :done
+    :enter(egg) = request else {
+      save_backlog(edit current)
+      return :done
+    }
+
     (next, start) = Visit.begin(egg) catch InUse(_) { return :in_use }
     Unsaved.start_over(next.began_well)
     current = next
@@ -156,7 +174,8 @@ fn save_backlog(edit current: Visit?) {
 }
 
 fn autosave() {
-  while recorded.wait_until(() => not Unsaved.is_empty()) and tasks.sleep(save_delay) is :woke {
+  while recorded.wait_until(() => not Unsaved.is_empty()) {
+    _ = recorded.wait_until(save_delay, () => Unsaved.is_flushing())
     _ = mailbox.call(Requests, :save) catch _ { return }
   }
 }
@@ -182,7 +201,6 @@ pub Keeper is Saves {
   }
 
   fn enter(self, egg: EggNumber) -> Saves.enter {
-    Unsaved.add(Entry(none))
     match (mailbox.call(Requests, :enter(egg)) catch _ { return :canceled }) {
       :entered(start) => :entered(start)
       :in_use => :in_use
@@ -192,10 +210,11 @@ pub Keeper is Saves {
 
   fn record(self, take change: Change) { Unsaved.add(Entry(change)) }
 
-  fn flush(self) -> Saves.flush {
-    Unsaved.add(Entry(none))
-    _ = mailbox.call(Requests, :save) catch _ { return :canceled }
-    :tried
+  fn flush(self) { Unsaved.flush(Entry(none)) }
+
+  fn wait_for_flush(self, patience: Duration) -> Saves.wait_for_flush {
+    is_tried = status_changed.wait_until(patience, () => not Unsaved.is_flushing())
+    if is_tried { :tried } else { :under_way }
   }
 
   fn is_failing(self) -> Bool { Unsaved.is_failing() }

@@ -4,6 +4,7 @@
 import cli
 import io
 import screen_io { ScreenIo }
+import tasks
 import terminal
 import extra/term_ui as ui
 import server/mailbox
@@ -23,29 +24,16 @@ data Options {
 
 Options is cli.Cli { egg as "EGG" }
 
-// How long the program has to finish after a signal such as SIGTERM.
+// How long the program has to finish after a signal such as SIGTERM. If the save takes most of
+// that, the player is told while there's still time.
 const time_to_stop = 5s
-
-// Ctrl-Z stops the saving too, so this saves first. Watching for that key in the view would slow
-// every other key down.
-type SavingScreen {}
-
-SavingScreen is ScreenIo {
-  forward size, palette, is_full_screen, hold, release, draw, write, read, wait_for_resize
-
-  fn suspend(self) -> ScreenIo.suspend {
-    _ = Saves.flush()
-    ScreenIo.suspend()
-  }
-}
+const time_to_warn = 4500ms
 
 // Takes over the terminal, plays until the game ends, and then puts the terminal back.
 fn run_on_screen(egg: EggNumber?) -> ui.Ending {
   (ending, received) = terminal.full_screen(time_to_stop, screen => keeper.run_beside(() => {
     with ScreenIo = screen.io() {
-      with ScreenIo = SavingScreen {} {
-        play(egg) catch NoAnswer(_) { :interrupted }
-      }
+      play(egg) catch NoAnswer(_) { :interrupted }
     }
   }))
 
@@ -56,14 +44,21 @@ fn run_on_screen(egg: EggNumber?) -> ui.Ending {
 
 fn play(egg: EggNumber?) -> ui.Ending {
   var place = Place.first(egg)
-  ending = ui.run(
+  ending = ui.run_with_hand_over(
     edit place,
     ui.Options { uses_mouse: false, uses_alt: false, redraw_on: keeper.status_changed },
     (edit draft, edit provider) => with ui.View = edit provider { draft.show() },
+    on_hand_over: (edit _) => { _ = ScreenIo.suspend() },
   )
 
-  if as_cleanup(() => Saves.flush()) is not :tried or Saves.is_failing() { Log.line("Not saved") }
-  ending
+  // The view saves before it quits, but it isn't asked about a signal or the end of the input.
+  if ending is :interrupted { Saves.flush() }
+  patience = if tasks.is_canceled() { time_to_warn } else { forever }
+  if as_cleanup(() => Saves.wait_for_flush(patience)) is not :tried or Saves.is_failing() {
+    Log.line("Not saved")
+  }
+
+  if place is :egg(app) and app.was_interrupted { :interrupted } else { ending }
 }
 
 // This is asked before the terminal is taken over. The egg is only entered after that, since a

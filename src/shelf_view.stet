@@ -32,7 +32,7 @@ pub fn show(edit shelf: Shelf) -> App? {
 
 fn handle_keys(edit shelf: Shelf) -> App? {
   if shelf.discarding is some(row) {
-    is_confirmed = try ask("Discard the dig in egg {row.egg}?", "Any best score is kept.")
+    is_confirmed = try ask("Discard the dig in egg {row.egg}?", "Any best score is kept.", () => {})
     shelf.discarding = none
     return if is_confirmed { discard(edit shelf, row) } else { none }
   }

@@ -1,5 +1,6 @@
 // Whole games on a disk that keeps them waiting.
 import server/scenarios { becomes_true, consistently, remove_file, set_disk_fault, wait }
+import ./drawings { cell }
 import ./stage {
   is_warned, press, save_untagged_dig, shelf_rows, start, start_afresh, stored_2, with_folder,
 }
@@ -85,7 +86,7 @@ fn expect_warning_despite(presses: [(Hundredths, AnyKey)]) {
   with_folder(() => {
     game = start_afresh()
     hold_up_the_disk()
-    game.type_text("]")
+    game.type_text("d")
     var now = 0
     for (time, key) in presses.sorted_by(((at, _)) => at) {
       wait(10ms * (time - now))
@@ -97,7 +98,8 @@ fn expect_warning_despite(presses: [(Hundredths, AnyKey)]) {
     expect consistently(2s, () => is_warned(game))
     set_disk_fault(:ok)
     expect becomes_true(10s, () => not is_warned(game))
-    expect game.stderr() == "" and (stored_2().dig?.letter == 1 or stored_2().best == 0)
+    expect game.stderr() == ""
+    expect stored_2().dig?.trail.has(cell(1, 0, 0)) == true or stored_2().best == 0
   })
 }
 

@@ -1,7 +1,7 @@
 // What the screen shows, and what each key does.
 import extra/term_ui as ui
 import extra/tui { Key, Style }
-import ./app { App }
+import ./app { App, Goal, Turn }
 import ./echo
 import ./game { Game, Heading }
 import ./help_view
@@ -11,18 +11,31 @@ import ./section { Direction }
 import ./sketch_view
 import ./slice_view
 import ./tags { cells_with, letter_char }
+import ./verdict { Verdict }
 import ./verdict_view
 
 const panel_columns = 26
 const sketch_rows = 10
 const degrees_per_key = 10
 const frame_time = 30ms
+
+// A quick disk saves in this time, and then no key that was typed ahead is lost to a wait.
+const quick_save = 100ms
+
 const closing_keys: [Key; 4] = [:char(' '), :enter, :escape, :char('?')]
 
 // This runs again after every key or timer, so the state changes only inside a handler.
 pub fn show(edit app: App) {
   animate(edit app)
-  if app.screen is not :comparing(_, _) { exploration(app) }
+  if app.screen is :comparing(verdict, turn) {
+    comparison(app, verdict, turn)
+  } else {
+    exploration(app)
+  }
+
+  if app.waiting_to is not none { return waiting(edit app) }
+  ui.label(key_hints(app), style: muted)
+  handle_stopping(edit app)
   match app.screen {
     :help => help(edit app)
     :exploring => handle_exploring(edit app)
@@ -31,9 +44,53 @@ pub fn show(edit app: App) {
         app.finish()
       }
     }
-    :confirming_quit => if confirm(edit app, "Quit?", "Your tags will be lost.") { ui.quit() }
-    :comparing(_, _) => comparison(edit app)
+    :confirming_quit => if confirm(edit app, "Quit?", "Your tags will be lost.") {
+      save_and(edit app, :quit)
+    }
+    :comparing(_, _) => handle_comparing(edit app)
   }
+}
+
+// These save first. A dialog hides the keys outside it, so each one calls this too.
+// `ui.intercept_keys` would need only one call, but it slows every other key down by a third.
+fn handle_stopping(edit app: App) {
+  if ui.is_pressed(:char('c'), mods: :ctrl) { save_and(edit app, :interrupt) }
+  if ui.is_pressed(:char('z'), mods: :ctrl) { save_and(edit app, :suspend) }
+}
+
+fn save_and(edit app: App, take goal: Goal) {
+  app.waiting_to = goal
+  Saves.flush()
+  go_on_if_saved(edit app, quick_save)
+}
+
+// The view keeps running during a wait, so that "Not saved" can come up. Only Ctrl-C does anything.
+fn waiting(edit app: App) {
+  ui.label("Waiting for the save", style: accent)
+  if ui.is_pressed(:char('c'), mods: :ctrl) { app.waiting_to = :interrupt }
+  _ = ui.is_pressed(:char('z'), mods: :ctrl)
+  if ui.every("wait", frame_time) { go_on_if_saved(edit app, 0s) }
+}
+
+fn go_on_if_saved(edit app: App, patience: Duration) {
+  if Saves.wait_for_flush(patience) is not :tried { return }
+  goal = app.waiting_to.take() else return
+  match goal {
+    :quit_or_ask if Saves.is_failing() and not app.game.tags.is_empty() =>
+      app.screen = :confirming_quit
+    :quit_or_ask | :quit => ui.quit()
+    :interrupt => {
+      app.was_interrupted = true
+      ui.quit()
+    }
+    :suspend => ui.hand_over()
+    :next_egg => app.start_next_egg()
+  }
+}
+
+fn key_hints(app: App) -> Str {
+  if app.screen is :comparing(_, _) { return "arrows turn the skeletons  n next egg  q quit" }
+  "arrows move  Tab swing  Space tag  n new letter  Enter finish  ? help  q quit"
 }
 
 fn exploration(app: App) {
@@ -41,11 +98,6 @@ fn exploration(app: App) {
     ui.canvas((edit frame) => slice_view.draw(edit frame, app.game, app.pose(ui.elapsed())))
     ui.column(width: :fixed(panel_columns), padding: (1, 0), () => panel(app.game, warnings(app)))
   })
-
-  ui.label(
-    "arrows move  Tab swing  Space tag  n new letter  Enter finish  ? help  q quit",
-    style: muted,
-  )
 }
 
 fn handle_exploring(edit app: App) {
@@ -63,10 +115,7 @@ fn handle_exploring(edit app: App) {
 }
 
 fn handle_quit(edit app: App) {
-  if ui.is_pressed(:char('q')) {
-    is_saved = Saves.flush() is :tried and not Saves.is_failing()
-    if is_saved or app.game.tags.is_empty() { ui.quit() } else { app.screen = :confirming_quit }
-  }
+  if ui.is_pressed(:char('q')) { save_and(edit app, :quit_or_ask) }
 }
 
 fn warnings(app: App) -> List<Text> {
@@ -81,32 +130,38 @@ fn help(edit app: App) {
     help_view.show(Saves.is_behind())
     if closing_keys.any(key => ui.is_pressed(key)) { app.screen = :exploring }
     handle_quit(edit app)
+    handle_stopping(edit app)
   })
 }
 
 // Returns true when the player says yes.
 fn confirm(edit app: App, question: Str, consequence: Str) -> Bool {
-  answer = ask(question, consequence)
+  answer = ask(question, consequence, () => handle_stopping(edit app))
   if answer == false { app.screen = :exploring }
   answer == true
 }
 
 // Returns none until the player says yes or no.
-pub fn ask(question: Str, consequence: Str) -> Bool? {
+pub fn ask(question: Str, consequence: Str, handle_other_keys: fn()) -> Bool? {
   var answer: Bool? = none
   ui.dialog(question, question, width: :fixed(54), () => {
     ui.text(consequence)
     if ui.is_pressed(:char('y'), help: "yes") { answer = true }
     if ui.is_pressed(:char('n'), help: "no") or ui.is_pressed(:escape) { answer = false }
+    handle_other_keys()
     ui.key_help()
   })
 
   answer
 }
 
-fn comparison(edit app: App) {
-  if edit app.screen is :comparing(verdict, turn) {
-    verdict_view.show(app.game, verdict, turn)
+fn comparison(app: App, verdict: Verdict, turn: Turn) {
+  verdict_view.show(app.game, verdict, turn)
+  for warning in warnings(app) { ui.label(warning, style: palette.warning) }
+}
+
+fn handle_comparing(edit app: App) {
+  if edit app.screen is :comparing(_, turn) {
     for heading in Heading.all {
       if is_steered(heading) {
         turn.around = (turn.around - degrees_per_key * heading.columns).floor_mod(360)
@@ -115,10 +170,8 @@ fn comparison(edit app: App) {
     }
   }
 
-  for warning in warnings(app) { ui.label(warning, style: palette.warning) }
-  ui.label("arrows turn the skeletons  n next egg  q quit", style: muted)
-  if ui.is_pressed(:char('n')) { app.start_next_egg() }
-  if ui.is_pressed(:char('q')) { ui.quit() }
+  if ui.is_pressed(:char('n')) { save_and(edit app, :next_egg) }
+  if ui.is_pressed(:char('q')) { save_and(edit app, :quit) }
 }
 
 fn is_steered(heading: Heading) -> Bool { keys_for(heading).any(key => ui.is_pressed(key)) }

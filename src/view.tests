@@ -24,7 +24,8 @@ FakeSaves is Saves {
   fn discard(self, _row: Row) -> Saves.discard { :discarded }
   fn enter(self, egg: EggNumber) -> Saves.enter { :entered(Start { game: App.new(egg).game }) }
   fn record(edit self, take change: Change) { @changes.push(change) }
-  fn flush(self) -> Saves.flush { :tried }
+  fn flush(self) {}
+  fn wait_for_flush(self, _patience: Duration) -> Saves.wait_for_flush { :tried }
   fn is_failing(self) -> Bool { @is_broken }
   fn is_behind(self) -> Bool { @is_broken }
 }
@@ -449,7 +450,7 @@ test "a key is saved if it changes the dig, and only then" {
 
 test "the skeleton isn't shown if the game is stopped before the opening is saved" {
   var app = app_in([".B"])
-  Saves.flush.answer_next(:canceled)
+  Saves.wait_for_flush.answer_next(:canceled)
   expect not press(edit app, " \ry").text().contains("The real one")
 }
 
@@ -482,6 +483,18 @@ test "while saves fail, quitting asks first if there are tags to lose" {
   session.send_keys(keys)
   _ = render(edit session, edit app)
   expect session.has_quit() == has_quit
+}
+
+test "on every screen, Ctrl-C and Ctrl-Z save before they stop the game" {
+  Saves.is_broken = true  // The question about quitting needs this.
+  var app = app_in([".B"]), session = ui.Session.new((80, 24))
+  _ = press(edit app, each(" ", " ?", " q", " \r", " \ry"))
+  (screen, flush_count, is_ctrl_c) = (app.screen, Saves.flush.calls.size, each(true, false))
+  session.send_keys(if is_ctrl_c { "\x03" } else { "\x1a" })
+  _ = render(edit session, edit app)
+  expect Saves.flush.calls.size == flush_count + 1 and app.screen == screen
+  expect session.has_quit() == is_ctrl_c and app.was_interrupted == is_ctrl_c
+  expect session.take_hand_over() != is_ctrl_c
 }
 
 test "once the egg is open, the skeletons turn, the tags are final and n starts the next egg" {

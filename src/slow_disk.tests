@@ -2,7 +2,8 @@
 import server/scenarios { becomes_true, consistently, remove_file, set_disk_fault, wait }
 import ./drawings { cell }
 import ./stage {
-  is_warned, press, save_untagged_dig, shelf_rows, start, start_afresh, stored_2, with_folder,
+  is_warned, play_long_dig, press, quit, save_untagged_dig, screen, shelf_rows, start, start_afresh,
+  stored_2, with_folder,
 }
 
 with scenarios
@@ -32,6 +33,27 @@ test "a step shows at once while the disk is stuck" {
     expect becomes_true(590ms, () => is_warned(game))
     set_disk_fault(:ok)
     expect becomes_true(1s, () => not is_warned(game)) and shelf_rows() == ["Egg 2  0 tags"]
+  })
+}
+
+test "keys do nothing while the egg is being opened, and then the comparison stays" {
+  with_folder(() => {
+    first = start_afresh()
+    play_long_dig(first)
+    quit(first)
+    game = start("2")
+    set_disk_fault(:slow(3s))
+    press(game, "\r", "Open the egg?")
+    press(game, "y", "Opening the egg", 10ms)
+    expect not screen(game).contains("Open the egg?")
+    press(game, "", "Not saved", 990ms)
+    wait(1100ms)
+    game.type_text("nq")
+    expect screen(game).contains("Opening the egg")
+    press(game, "", "Score: 1 of", 10s)
+    expect stored_2().best == 1 and not is_warned(game)
+    expect consistently(2s, () => screen(game).contains("Score: 1 of"))
+    press(game, "n", "Egg 3")
   })
 }
 

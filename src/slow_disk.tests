@@ -1,5 +1,8 @@
 // Whole games on a disk that keeps them waiting.
-import server/scenarios { becomes_true, consistently, remove_file, set_disk_fault, wait }
+import server/scenarios {
+  DiskFault, HostProcess, becomes_true, consistently, read_file_bytes, remove_file, set_disk_fault,
+  wait,
+}
 import ./drawings { cell }
 import ./stage {
   is_warned, play_long_dig, press, quit, save_untagged_dig, screen, shelf_rows, start, start_afresh,
@@ -103,20 +106,24 @@ table AnyKey | bytes: Str {
 type Hundredths = Int where 0 <= it <= 100
 type Presses = List<(Hundredths, AnyKey)> where it.size <= 5
 
-// Makes a change that can't be saved yet, and presses each key at its time in the next second.
+fn press_over_a_second(game: HostProcess, presses: [(Hundredths, AnyKey)]) {
+  var now = 0
+  for (time, key) in presses.sorted_by(((at, _)) => at) {
+    wait(10ms * (time - now))
+    now = time
+    game.type_text(key.bytes)
+  }
+
+  wait(10ms * (100 - now))
+}
+
+// Makes a change that can't be saved yet, and then presses the keys.
 fn expect_warning_despite(presses: [(Hundredths, AnyKey)]) {
   with_folder(() => {
     game = start_afresh()
     hold_up_the_disk()
     game.type_text("d")
-    var now = 0
-    for (time, key) in presses.sorted_by(((at, _)) => at) {
-      wait(10ms * (time - now))
-      now = time
-      game.type_text(key.bytes)
-    }
-
-    wait(10ms * (100 - now))
+    press_over_a_second(game, presses)
     expect consistently(2s, () => is_warned(game))
     set_disk_fault(:ok)
     expect becomes_true(10s, () => not is_warned(game))
@@ -130,7 +137,7 @@ test "no one key keeps the warning from showing within a second" {
   expect_warning_despite([(each(0, 40, 84), each(AnyKey.all))])
 }
 
-test "nor does any run of keys" (presses: Presses) {
+test "no run of keys keeps the warning from showing within a second" (presses: Presses) {
   set_time_limit(120s)
   expect_warning_despite(presses)
 }
@@ -173,4 +180,43 @@ test "if a signal ends the game before a slow save does, I'm told" {
     game.signal(:term)
     expect game.wait_for_exit(1m) is not none and game.stderr().contains("Not saved")
   })
+}
+
+// Says yes to opening, and presses the keys before the comparison can show. On a quick disk, they
+// all come with the y itself.
+fn expect_comparison_despite(presses: [(Hundredths, AnyKey)]) {
+  with_folder(() => {
+    game = start_afresh()
+    press(game, "\r", "Open the egg?")
+    fault = each(DiskFault.ok, :full, :slow(3s), :stalled("digs"))
+    is_slow = fault is :slow(_) | :stalled(_)
+    set_disk_fault(fault)
+    with_y = presses.filter(((at, _)) => at == 0 or not is_slow)
+    game.type_text("y{with_y.map(((_, key)) => key.bytes).join("")}")
+    press_over_a_second(game, presses.filter(((at, _)) => at > 0 and is_slow))
+    if is_slow {
+      expect screen(game).contains("Opening the egg") and not screen(game).contains("The real one")
+      set_disk_fault(:ok)
+    }
+
+    wait(10s)
+    expect (read_file_bytes("digs/egg-2.save") is none) == (fault is :full)
+    if presses.any(((_, key)) => key is :interrupt) {
+      expect game.exit_code() == 130
+    } else {
+      expect screen(game).contains("Egg 2 held") and is_warned(game) == (fault is :full)
+    }
+  })
+}
+
+test "once I've said yes, no one key but Ctrl-C keeps me from the comparison" {
+  set_time_limit(120s)
+  expect_comparison_despite([(each(0, 50), each(AnyKey.all))])
+}
+
+test "once I've said yes, no run of keys without Ctrl-C keeps me from the comparison" (
+  presses: Presses,
+) {
+  set_time_limit(120s)
+  expect_comparison_despite(presses)
 }

@@ -28,6 +28,7 @@ None.
 15. Short of a kill or README.md's limits, the game drops no dig or best score unless I chose that or
     was told.
 16. No key of play waits for the disk.
+17. Once I say yes to opening, I see the comparison, unless I stop the game.
 
 ## Other rules
 - The probe can't enter bone. It tags a bone that it touches.

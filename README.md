@@ -35,6 +35,10 @@ Each egg keeps its own dig: the probe's place and facing, the slice's direction,
 and your letter. It's saved within a second of each change and when the game ends, and starting that
 egg again carries on with it. Opening the egg ends the dig, and records the score if it's the best.
 
+No key of play waits for the disk, and "Not saved" shows within a second of any change that's still
+unsaved. q and Ctrl-C wait until the save has worked or failed. So does the real skeleton, while the
+screen says "Opening the egg". Until the comparison shows, keys do nothing, except Ctrl-C.
+
 With no egg number, the shelf lists each egg that has a dig or a best score, as in
 `Egg 2  4 tags  best 14`. The one whose dig you last changed or opened comes first.
 
@@ -152,6 +156,8 @@ passes has all of these, and that the generator hands out no other.
 - The panel, the dialogs and putting the terminal back.
 - The shelf, eggs in use, and saving within a second and at each way of ending. Whole games run side
   by side on a simulated machine, with kills, power cuts and a full, failing or slow disk.
+- That on a slow or stuck disk no key of play waits, the warning shows in time, and no early key
+  skips the comparison. A script slows the built game's writes, renames and syncs, if strace works.
 - Saves that are copied in, garbled or removed during a game, against a plain model.
 
 ## The code
@@ -162,7 +168,7 @@ passes has all of these, and that the generator hands out no other.
 | fossil | The check that every bone can be reached |
 | game, tags, echo, way, verdict | The rules of play, the way back, and the score |
 | save, folder, shelf | What's kept of an egg, its files and lock, and the list of them |
-| visit, keeper | Loading and saving one egg, and doing that in the background |
+| visit, keeper | Loading and saving one egg, and doing that on a thread of its own |
 | app, place, view, shelf_view, swing, main | The state of the interface, the keys and the animation |
 | slice_view, sketch_view, verdict_view, help_view, plot, palette | Drawing |
 | proofs/ | Lemmas for regions, tags and the way back |

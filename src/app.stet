@@ -15,12 +15,14 @@ pub data Turn { around: Int = 0, over: Int = 0 }
 pub type Screen = help | exploring | confirming_finish | confirming_quit | comparing(Verdict, Turn)
 
 // What the player has asked for, which has to wait until the save has worked or failed.
-pub type Goal = quit_or_ask | quit | interrupt | suspend | next_egg
+pub type Goal = compare(Verdict) | quit_or_ask | quit | interrupt | suspend | next_egg
 
 pub data App {
   game: Game,
   screen: Screen = :exploring,
   waiting_to: Goal? = none,
+  // The comparison takes no keys until then.
+  has_drawn_comparison: Bool = false,
   was_interrupted: Bool = false,
   swing: Swing? = none,
   // Why the egg started afresh, or why the next one couldn't be started.
@@ -89,16 +91,33 @@ pub fn App.finish(edit self) {
     last Saves.record(change) returned _ and change is :opened(_)
   }
 
-  claim if old @screen is not :comparing(_, _) and @screen is :comparing(_, _) {
-    Saves.wait_for_flush returned :tried
-  }
+  claim Saves.flush called and @waiting_to is some(:compare(_)) and @screen is :exploring
 
   verdict = judge(@game.egg.value, @game.tags)
   Saves.record(:opened(verdict.score()))
   Saves.flush()
-  if Saves.wait_for_flush(forever) is :tried {
-    (@screen, @notice) = (:comparing(verdict, Turn {}), none)
+  (@screen, @notice, @waiting_to) = (:exploring, none, :compare(verdict))
+}
+
+// Returns what was being waited for, once the save has been tried. If that's the comparison, this
+// shows it.
+pub fn App.end_wait(edit self, patience: Duration) -> Goal? {
+  claim if result is not none
+      or (old @screen is not :comparing(_, _) and @screen is :comparing(_, _)) {
+    Saves.wait_for_flush returned :tried
   }
+
+  claim if old @waiting_to is some(:compare(_)) {
+    if Saves.wait_for_flush returned :tried {
+      @screen is :comparing(_, _)
+    } else {
+      @waiting_to is some(:compare(_))
+    }
+  }
+
+  if Saves.wait_for_flush(patience) is not :tried { return none }
+  if @waiting_to is some(:compare(verdict)) { @screen = :comparing(verdict, Turn {}) }
+  @waiting_to.take()
 }
 
 // The first egg comes after the last.

@@ -231,7 +231,8 @@ test "n after a comparison carries on with the next egg's dig" {
     press(first, " d", "x 1  y 0  z 0")
     quit(first)
     game = start("2")
-    press(game, "\ryn", "Egg 3")
+    press(game, "\ry", "Egg 2 held")
+    press(game, "n", "Egg 3")
     expect screen(game).contains("x 1  y 0  z 0")
     expect shelf_rows() == ["Egg 2  best 0", "Egg 3  0 tags"]
   })

@@ -194,14 +194,16 @@ fn expect_comparison_despite(presses: [(Hundredths, AnyKey)]) {
     with_y = presses.filter(((at, _)) => at == 0 or not is_slow)
     game.type_text("y{with_y.map(((_, key)) => key.bytes).join("")}")
     press_over_a_second(game, presses.filter(((at, _)) => at > 0 and is_slow))
+    is_stopped = presses.any(((_, key)) => key is :interrupt)
     if is_slow {
-      expect screen(game).contains("Opening the egg") and not screen(game).contains("The real one")
+      press(game, "", if is_stopped { "Waiting for the save" } else { "Opening the egg" }, 10ms)
+      expect not screen(game).contains("The real one")
       set_disk_fault(:ok)
     }
 
     wait(10s)
     expect (read_file_bytes("digs/egg-2.save") is none) == (fault is :full)
-    if presses.any(((_, key)) => key is :interrupt) {
+    if is_stopped {
       expect game.exit_code() == 130
     } else {
       expect screen(game).contains("Egg 2 held") and is_warned(game) == (fault is :full)

@@ -66,16 +66,17 @@ fn save_and(edit app: App, take goal: Goal) {
 
 // The view keeps running during a wait, so that "Not saved" can come up. Only Ctrl-C does anything.
 fn waiting(edit app: App) {
-  ui.label("Waiting for the save", style: accent)
+  is_opening = app.waiting_to is some(:compare(_))
+  ui.label(if is_opening { "Opening the egg" } else { "Waiting for the save" }, style: accent)
   if ui.is_pressed(:char('c'), mods: :ctrl) { app.waiting_to = :interrupt }
   _ = ui.is_pressed(:char('z'), mods: :ctrl)
   if ui.every("wait", frame_time) { go_on_if_saved(edit app, 0s) }
 }
 
 fn go_on_if_saved(edit app: App, patience: Duration) {
-  if Saves.wait_for_flush(patience) is not :tried { return }
-  goal = app.waiting_to.take() else return
+  goal = app.end_wait(patience) else return
   match goal {
+    :compare(_) => {}
     :quit_or_ask if Saves.is_failing() and not app.game.tags.is_empty() =>
       app.screen = :confirming_quit
     :quit_or_ask | :quit => ui.quit()
@@ -161,6 +162,13 @@ fn comparison(app: App, verdict: Verdict, turn: Turn) {
 }
 
 fn handle_comparing(edit app: App) {
+  // Keys that were already in line when the wait ended come before the next frame, and this timer
+  // comes after it.
+  if not app.has_drawn_comparison {
+    app.has_drawn_comparison = ui.after("drawn", 1ms)
+    return
+  }
+
   if edit app.screen is :comparing(_, turn) {
     for heading in Heading.all {
       if is_steered(heading) {

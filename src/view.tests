@@ -17,7 +17,11 @@ const escape = "\x1b"
 const shift_tab = "\x1b[Z"
 
 // Every egg starts afresh. The real saves are tested in scenes.tests.
-shared type FakeSaves { changes: List<Change> = [], is_broken: Bool = false }
+shared type FakeSaves {
+  changes: List<Change> = [],
+  is_broken: Bool = false,
+  is_stopping: Bool = false,
+}
 
 FakeSaves is Saves {
   fn shelf(self) -> Saves.shelf { :rows([]) }
@@ -25,7 +29,11 @@ FakeSaves is Saves {
   fn enter(self, egg: EggNumber) -> Saves.enter { :entered(Start { game: App.new(egg).game }) }
   fn record(edit self, take change: Change) { @changes.push(change) }
   fn flush(self) {}
-  fn wait_for_flush(self, _patience: Duration) -> Saves.wait_for_flush { :tried }
+
+  fn wait_for_flush(self, _patience: Duration) -> Saves.wait_for_flush {
+    if @is_stopping { :canceled } else { :tried }
+  }
+
   fn is_failing(self) -> Bool { @is_broken }
   fn is_behind(self) -> Bool { @is_broken }
 }
@@ -44,8 +52,11 @@ fn render(edit session: ui.Session, edit app: App) -> Frame {
 fn press(edit app: App, keys: Str, size: (Int, Int) = (80, 24)) -> Frame {
   var session = ui.Session.new(size)
   session.send_keys(keys)
-  _ = render(edit session, edit app)
-  session.advance(1s)
+  for _ in 0..2 {
+    _ = render(edit session, edit app)
+    session.advance(1s)
+  }
+
   render(edit session, edit app)
 }
 
@@ -415,7 +426,7 @@ test "each arrow turns the near side of the skeletons the way that it points" {
     (Press.down, Turn { over: 10 }),
   )
   var app = app_in([".B"])
-  _ = press(edit app, "\ry{key.bytes}")
+  for keys in ["\ry", key.bytes] { _ = press(edit app, keys) }
   expect app.screen is :comparing(_, turn) and turn == expected
 }
 
@@ -450,8 +461,18 @@ test "a key is saved if it changes the dig, and only then" {
 
 test "the skeleton isn't shown if the game is stopped before the opening is saved" {
   var app = app_in([".B"])
-  Saves.wait_for_flush.answer_next(:canceled)
+  Saves.is_stopping = true
   expect not press(edit app, " \ry").text().contains("The real one")
+}
+
+test "a key that's in line when the opening's wait ends does nothing" {
+  var app = app_in([".B"]), session = ui.Session.new((80, 24))
+  session.send_keys("\ry")
+  expect render(edit session, edit app).text().contains("Opening the egg")
+  session.advance(1s)
+  session.send_keys(each("n", "q", "d"))
+  expect render(edit session, edit app).text().contains("The real one") and not session.has_quit()
+  expect app.screen is :comparing(_, turn) and turn == Turn {}
 }
 
 test "a random egg is neither on the shelf nor in use" {
@@ -477,9 +498,15 @@ test "quitting doesn't ask while saves work" {
 
 test "while saves fail, quitting asks first if there are tags to lose" {
   Saves.is_broken = true
-  (keys, has_quit) =
-    each(("q", true), (" q", false), (" qn", false), (" qy", true), (" \ryq", true))
+  (earlier, keys, has_quit) = each(
+    ("", "q", true),
+    ("", " q", false),
+    ("", " qn", false),
+    ("", " qy", true),
+    (" \ry", "q", true),
+  )
   var app = app_in([".B"]), session = ui.Session.new((80, 24))
+  _ = press(edit app, earlier)
   session.send_keys(keys)
   _ = render(edit session, edit app)
   expect session.has_quit() == has_quit
@@ -508,7 +535,7 @@ test "once the egg is open, the skeletons turn, the tags are final and n starts 
 
 test "the next egg has the next number, and starts afresh" {
   var app = app_in(["..B"])
-  _ = press(edit app, "d] 2\ryn")
+  for keys in ["d] 2\ry", "n"] { _ = press(edit app, keys) }
   expect app.game.egg.number == 1 and app.game.egg.bones == App.new(1).game.egg.bones
   expect app.game.tags.is_empty() and app.game.letter == 0 and app.game.trail.size == 1
   expect press(edit app, "\ry").text().contains("Egg 1 held a Diplodocus. Score: 0 of 100")

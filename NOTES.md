@@ -1,7 +1,10 @@
 # Notes
 
 ## Open questions
-None.
+- Should the help always say "Not saved" when the panel does? The ticket wants the warning for any
+  unsaved change whatever I press, but keeps the review's point that the help hides it at the start.
+  So the help says it while something of mine is late or has failed to save, and still covers a
+  warning that's only there from the start.
 
 ## Rules that must always hold
 1. All three slice directions agree about every cell that they share.
@@ -76,8 +79,6 @@ None.
 - "Not saved" also shows while a slow disk is a second behind, and from the start if the egg's save
   can't be read or the egg can't be marked as in use. If it's still so when the game ends, it's
   printed on standard error, and the exit status is as usual.
-- The help says "Not saved" while something of mine is late or has failed to save. It still covers a
-  warning that's only there from the start.
 - A save that fails is tried again until it works or I leave the egg.
 - A dig couldn't happen unless my dots lead through the hollows from the start to the probe, each
   tag is on bone beside a dot, and some move leaves the probe facing that way there. A save for

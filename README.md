@@ -57,7 +57,7 @@ Saves go in the folder that `ONE_SLICE_DIR` names, or else in `.one-slice` in yo
 |-|-|
 | Egg 2 is in use | Another game is in that egg. Different eggs can be played at once |
 | Egg 2 has changed | Its dig changed after the shelf was listed, so x discarded nothing. The shelf is now up to date |
-| Not saved | Saving has failed, or is a second behind. You can play on, the last good save stays whole, and it keeps trying while you're in that egg. Meanwhile q asks if you have tags |
+| Not saved | Saving has failed or is a second behind, or a copied save has won (see below). You can play on, the last good save stays whole, and it keeps trying while you're in that egg. Meanwhile q asks if you have tags |
 | Save was damaged | It was garbled, cut short or held a dig that couldn't happen. The egg has started afresh, and the file is kept as `egg-2.damaged-1`, or the next free number |
 
 If a save or its folder is removed while the egg is being played, the dig and the best score are
@@ -68,7 +68,7 @@ next change, or when you leave the egg.
 
 | If the copy | Then |
 |-|-|
-| has another dig than the game last read or saved, where no dig counts as one | It wins and stays untouched, and the game says "Not saved". Start the egg again to play it |
+| has another dig than the game last read or saved, or only one of them has a dig | It wins and stays untouched, and the game says "Not saved". Start the egg again to play it |
 | has the same dig | Saving goes on, and keeps the higher best score |
 | is damaged | It's kept as `egg-2.damaged-1`, or the next free number, and saving goes on |
 
@@ -126,8 +126,9 @@ Of saving, only these parts are proved:
 - Opening an egg asks for that to be saved, and shows the comparison only after an answer. A save
   that records an opening has no dig.
 - A new save's best score is never lower than that of the save it's made from.
-- A game reads the file before each write. It doesn't write if that has a dig other than the one it
-  last read or wrote, or until a damaged file is set aside. It writes no lower a best score than it read.
+- A game reads the file before each write. It doesn't write over a dig unless it remembers reading or
+  writing that dig, or over a damaged file that it hasn't set aside. It never writes a lower best score
+  than the one it has just read. That it remembers rightly, and does write, is only tested.
 - A discard only writes over a save that has the 64-bit fingerprint of the row that it's given, and it
   keeps the best score. That a changed dig has another fingerprint is only tested.
 

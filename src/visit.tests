@@ -112,3 +112,13 @@ test "wherever a save fails, the file is whole, and the next one works" {
   visit.record(:opened(0))
   expect holds(none, 4)
 }
+
+test "a save that failed after it reached the file isn't taken for a copy" {
+  var (visit, _) = Visit.begin(2)
+  Fs.syncs_before_failure = 1
+  expect visit.record(:dug(dig_toward(:left))) fails _
+  expect holds(dig_toward(:left), none)
+  Fs.syncs_before_failure = none
+  visit.record(:dug(dig_toward(:up)))
+  expect holds(dig_toward(:up), none)
+}

@@ -39,7 +39,9 @@
   Tab gives. Within a slice it tries the way that the probe faces, then left, right, up and down. If
   the tag at the end of its way is outside the slice, one g swings and turns to it.
 - g does nothing in the help, in a question, in the comparison or on the shelf.
-- Alt with a key counts as Esc and then that key, since a terminal sends the same for both.
+- Alt with a key counts as Esc and then that key, since a terminal sends the same for both. But Alt-[
+  does nothing, and Alt with an arrow may do nothing too.
+- A paste with no end mark takes every key, even Ctrl-C.
 
 ### The score and the comparison
 - Where the lines between a letter's tags tie, the tags' places decide, so the same tags always make
@@ -62,8 +64,9 @@
 
 ### The shelf
 - A key that changes nothing begins no dig. A dig that I change and then change back is still a dig.
-- Starting an egg or discarding its dig doesn't move it on the shelf, and setting the clock back
-  doesn't bury what I play next.
+- Starting an egg or discarding its dig doesn't move it on the shelf.
+- With one game open, setting the clock back doesn't bury what I play next. With a save dated ahead
+  and two games open, the shelf can be out of order.
 - The list shows what other games have changed only after a discard or "Egg 2 has changed", but Enter
   always plays the latest save.
 - x does nothing to a row with no dig. It finds that an egg is in use once I say yes, and if it can't

@@ -80,6 +80,13 @@ This has limits, so it's safest to restore or remove a save while no game is in 
 - A copy that wins, or that lands between games, replaces all that the egg had. So an old backup can
   bring back a dig that you've opened, or a lower best score.
 
+Saving has three other limits.
+- A damaged save may leave the shelf without a word, until you start its egg by number.
+- Leaving the comparison drops a save that's still failing, and doesn't ask first. "Not saved" then
+  stays up in the next egg, until a change there is saved.
+- A save that's a symbolic link, or is in a folder that can't lock files, is never written. The game
+  says "Not saved".
+
 ## The score
 An egg has 20 to 22 bones, counting both pieces of the three that have cracked. Each earns 25% for
 one tag, rising to 100% when two tags with the same letter span three quarters of its length. A

@@ -2,6 +2,7 @@
 import sockets { FakeSignals }
 import system { FakeDisk, FakeEnv, FakeLog, FakeStdin, FakeStdout }
 import unix { FakeTerminal }
+import ./keys { ctrl_c, escape, right }
 
 with Env = FakeEnv { vars: Map.of_pairs([("HOME", "/home/ann")]) },
   Fs, Disk, FileInfo, FileControl = FakeDisk.new(),
@@ -24,14 +25,14 @@ test "Esc and a key that arrives with it are two keys" {
   run_as_written()
 
   // Esc closes the help, and then the question whether to open the egg.
-  Stdin.after(1s, "\x1b\r\x1b{each("", "d", "\t", "\x1b[C")}q")
-  Stdin.after(2s, "\x03")
+  Stdin.after(1s, "{escape}\r{escape}{each("", "d", "\t", right)}q")
+  Stdin.after(2s, ctrl_c)
   expect main() == 0
 }
 
 test "Ctrl-C isn't a success" {
   run_as_written()
-  Stdin.after(1s, "\x03")
+  Stdin.after(1s, ctrl_c)
   expect main() == 130
 }
 

@@ -6,9 +6,10 @@ import server/scenarios {
 }
 import ./egg { Egg }
 import ./game { Dig, Game }
+import ./keys { ctrl_c, down }
 import ./save { Save }
 import ./stage {
-  discard, down, is_warned, play_long_dig, press, quit, rows, save_untagged_dig, screen, shelf_rows,
+  discard, is_warned, play_long_dig, press, quit, rows, save_untagged_dig, screen, shelf_rows,
   start, start_afresh, step_right_in, stored_2, with_folder,
 }
 
@@ -336,7 +337,7 @@ fn Owed.act(edit self, game: HostProcess, step: Step) {
 fn leave(game: HostProcess, leaving: Leaving) {
   match leaving {
     :by_q => game.type_text("q")
-    :by_ctrl_c => game.type_text("\x03")
+    :by_ctrl_c => game.type_text(ctrl_c)
     :by_term => game.signal(:term)
     :by_hup => game.signal(:hup)
     :by_closing => game.close_input()

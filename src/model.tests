@@ -1,18 +1,19 @@
 // A plain model of exploring, written from README.md and NOTES.md. It asks the game nothing.
 import ./block { Block, Cell, Material }
+import ./keys
 
 // Each key of the exploration, with what a terminal sends for it.
 pub table Press | bytes: Str {
-  left          | "\x1b[D"
-  right         | "\x1b[C"
-  up            | "\x1b[A"
-  down          | "\x1b[B"
+  left          | keys.left
+  right         | keys.right
+  up            | keys.up
+  down          | keys.down
   a             | "a"
   d             | "d"
   w             | "w"
   s             | "s"
   tab           | "\t"
-  shift_tab     | "\x1b[Z"
+  shift_tab     | keys.shift_tab
   one           | "1"
   two           | "2"
   three         | "3"

@@ -7,10 +7,11 @@ import server/scenarios {
 import ./drawings { cell }
 import ./egg { Egg }
 import ./game { Game }
+import ./keys { ctrl_c, ctrl_z, down, escape, up }
 import ./player { keys_from, long_dig }
 import ./save { Save }
 import ./stage {
-  discard, down, press, quit, rows, screen, shelf_rows, start, step_right_in, stored_2, with_folder,
+  discard, press, quit, rows, screen, shelf_rows, start, step_right_in, stored_2, with_folder,
 }
 
 with scenarios
@@ -39,7 +40,7 @@ test "a dig comes back as it was, however the game ended" {
     before = screen(game)
     match each("q", "Ctrl-C", "term", "hup", "closed", "kill") {
       "q" => quit(game)
-      "Ctrl-C" => game.type_text("\x03")
+      "Ctrl-C" => game.type_text(ctrl_c)
       "term" => game.signal(:term)
       "hup" => game.signal(:hup)
       "closed" => game.close_input()
@@ -121,7 +122,7 @@ test "I'm told if the very last save fails" {
       press(game, " {first_keys}q", "Your tags will be lost")
       game.type_text("y")
     } else {
-      game.type_text(" {first_keys}\x03")
+      game.type_text(" {first_keys}{ctrl_c}")
     }
 
     expect game.wait_for_exit(1s) is not none and game.stderr() == "Not saved\n"
@@ -259,7 +260,7 @@ test "the shelf scrolls" {
     expect not screen(game).contains("Egg 39")
     press(game, down.repeat(39), "Egg 39  best 7")
     expect not screen(game).contains("Egg 0 ") and screen(game).contains("q quit")
-    press(game, "\x1b[A\r", "Echo")
+    press(game, "{up}\r", "Echo")
     expect screen(game).contains("Egg 38")
   })
 }
@@ -274,7 +275,7 @@ test "x discards a dig if I say yes, and keeps the best score" {
     step_right_in("3")
 
     game = start("", "x discard")
-    discard(game, each("n", "\x1b"))
+    discard(game, each("n", escape))
     expect rows(game) == ["Egg 3  0 tags", "Egg 2  1 tag  best 4"] and shelf_rows() == rows(game)
     discard(game)
     discard(game)
@@ -403,7 +404,7 @@ test "killed in the middle of typing, a game loses at most the last second" {
 test "Ctrl-Z saves before it stops the game" {
   with_folder(() => {
     game = start("2")
-    game.type_text(" d\x1a")
+    game.type_text(" d{ctrl_z}")
     wait(100ms)
     game.signal(:kill)
     expect stored_2().dig?.probe == cell(1, 0, 0)

@@ -4,6 +4,7 @@ import server/scenarios {
   wait,
 }
 import ./drawings { cell }
+import ./keys
 import ./stage {
   is_warned, play_long_dig, press, quit, save_untagged_dig, screen, shelf_rows, start, start_afresh,
   stored_2, with_folder,
@@ -16,7 +17,7 @@ test "q and Ctrl-C wait for a slow save, and meanwhile the game says that it's n
     save_untagged_dig()
     game = start("2")
     set_disk_fault(:slow(3s))
-    (key, status) = each(("q", 0), ("\x03", 130))
+    (key, status) = each(("q", 0), (keys.ctrl_c, 130))
     game.type_text(" ")
     wait(400ms)
     game.type_text(key)
@@ -97,10 +98,10 @@ table AnyKey | bytes: Str {
   enter      | "\r"
   open       | "\ry"
   no         | "n"
-  escape     | "\x1b"
+  escape     | keys.escape
   quit       | "q"
-  interrupt  | "\x03"
-  suspend    | "\x1a"
+  interrupt  | keys.ctrl_c
+  suspend    | keys.ctrl_z
 }
 
 type Hundredths = Int where 0 <= it <= 100
@@ -148,7 +149,7 @@ test "the warning shows while a removed save is slowly written again, however I 
     press(game, "\ry", "Egg 2 held")
     remove_file("digs/egg-2.save")
     set_disk_fault(:slow(3s))
-    key = each("n", "q", "\x03")
+    key = each("n", "q", keys.ctrl_c)
     press(game, key, "Not saved")
     if key == "n" {
       press(game, "", "Egg 3", 10s)

@@ -56,8 +56,6 @@ pub fn step_right_in(egg: Str) {
   quit(game)
 }
 
-pub const down = "\x1b[B"
-
 // Presses x and answers, and waits for the question to go.
 pub fn discard(game: HostProcess, answer: Str = "y") {
   press(game, "x", "Discard the dig")

@@ -4,17 +4,13 @@ import extra/tui { Frame }
 import ./app { Turn }
 import ./drawings { cell, characters_of, dots_of, egg_of }
 import ./egg { Egg, EggNumber }
+import ./keys { ctrl_c, ctrl_z, down, escape, right, shift_tab }
 import ./model { Model, Press }
 import ./player { exposed_cells, go_to, long_dig, perfect_keys, tag }
 import ./save { Change }
 import ./shelf { Row }
 import ./swing
 import ./visit { Start }
-
-const right = "\x1b[C"
-const down = "\x1b[B"
-const escape = "\x1b"
-const shift_tab = "\x1b[Z"
 
 // Every egg starts afresh. The real saves are tested in scenes.tests.
 shared type FakeSaves {
@@ -517,7 +513,7 @@ test "on every screen, Ctrl-C and Ctrl-Z save before they stop the game" {
   var app = app_in([".B"]), session = ui.Session.new((80, 24))
   _ = press(edit app, each(" ", " ?", " q", " \r", " \ry"))
   (screen, flush_count, is_ctrl_c) = (app.screen, Saves.flush.calls.size, each(true, false))
-  session.send_keys(if is_ctrl_c { "\x03" } else { "\x1a" })
+  session.send_keys(if is_ctrl_c { ctrl_c } else { ctrl_z })
   _ = render(edit session, edit app)
   expect Saves.flush.calls.size == flush_count + 1 and app.screen == screen
   expect session.has_quit() == is_ctrl_c and app.was_interrupted == is_ctrl_c

@@ -9,13 +9,11 @@ import ./game { Dig, Game }
 import ./keys { ctrl_c, down }
 import ./save { Save }
 import ./stage {
-  discard, is_warned, play_long_dig, press, quit, rows, save_untagged_dig, screen, shelf_rows,
-  start, start_afresh, step_right_in, stored_2, with_folder,
+  Ending, discard, end, is_warned, play_long_dig, press, quit, rows, save_2, save_untagged_dig,
+  screen, shelf_rows, start, start_afresh, step_right_in, stored_2, with_folder,
 }
 
 with scenarios
-
-const save_2 = "digs/egg-2.save"
 
 // Makes a save whose row is "Egg 2  1 tag  best 1", and takes it out of the folder.
 fn make_backup() -> List<u8> {
@@ -33,7 +31,7 @@ fn make_backup() -> List<u8> {
 
 fn move_in(contents: [u8]) {
   write_file("backup", contents)
-  main_host().run_function(() => io.rename("backup", "digs/egg-2.save") catch e { panic("{e}") })
+  main_host().run_function(() => io.rename("backup", save_2) catch e { panic("{e}") })
 }
 
 test "a save that's restored during a game wins, and I'm told at my next change" {
@@ -89,7 +87,7 @@ test "a dig that's removed is written again, however I leave" {
     play_long_dig(game)
     wait(2s)
     remove_save_or_folder()
-    leave(game, each(:by_q, :by_ctrl_c, :by_term, :by_hup, :by_closing))
+    end(game, each(Ending.all))
     expect game.stderr() == "" and shelf_rows() == ["Egg 2  1 tag"]
   })
 }
@@ -263,9 +261,9 @@ type Step =
   | remove_folder
 
 type Steps = List<Step> where it.size <= 6
-type Leaving = by_q | by_ctrl_c | by_term | by_hup | by_closing | by_n
 
-// What the player is owed, by the ticket's words.
+// A plain model of what the player is owed, written from what README.md says of saves that are
+// restored or removed.
 data Owed {
   // What the game last read or saved, and what it has now.
   synced: Kept,
@@ -334,27 +332,12 @@ fn Owed.act(edit self, game: HostProcess, step: Step) {
   }
 }
 
-fn leave(game: HostProcess, leaving: Leaving) {
-  match leaving {
-    :by_q => game.type_text("q")
-    :by_ctrl_c => game.type_text(ctrl_c)
-    :by_term => game.signal(:term)
-    :by_hup => game.signal(:hup)
-    :by_closing => game.close_input()
-    :by_n => {
-      if screen(game).contains("Egg 2 held") { press(game, "n", "Egg 3") }
-      game.type_text("q")
-    }
-  }
-
-  expect game.wait_for_exit(1s) is not none
-}
-
 test "whatever happens to the save, no dig or best score is lost unless I'm told" (
   letter: FewLetters?,
   best: FewPoints?,
   steps: Steps,
-  leaving: Leaving,
+  goes_to_next_egg: Bool,
+  ending: Ending,
 ) {
   set_time_limit(120s)
   with_folder(() => {
@@ -372,7 +355,8 @@ test "whatever happens to the save, no dig or best score is lost unless I'm told
       expect is_warned(game) == owed.is_unsaved
     }
 
-    leave(game, leaving)
+    if goes_to_next_egg and screen(game).contains("Egg 2 held") { press(game, "n", "Egg 3") }
+    end(game, ending)
     owed.settle()
     owed.check_folder()
     expect game.stderr() == if owed.copied is none { "" } else { "Not saved\n" }

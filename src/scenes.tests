@@ -11,7 +11,8 @@ import ./keys { ctrl_c, ctrl_z, down, escape, up }
 import ./player { keys_from, long_dig }
 import ./save { Save }
 import ./stage {
-  discard, press, quit, rows, screen, shelf_rows, start, step_right_in, stored_2, with_folder,
+  Ending, discard, end, is_warned, press, quit, rows, save_2, screen, shelf_rows, start,
+  start_afresh, step_right_in, stored_2, with_folder,
 }
 
 with scenarios
@@ -19,8 +20,8 @@ with scenarios
 const first_keys = "aaw3ddddddw n"
 
 fn first_dig() -> HostProcess {
-  game = start("2", "Press Space to explore")
-  press(game, " {first_keys}", "Space turns A into B")
+  game = start_afresh()
+  press(game, first_keys, "Space turns A into B")
   game
 }
 
@@ -38,19 +39,14 @@ test "a dig comes back as it was, however the game ended" {
   with_folder(() => {
     game = first_dig()
     before = screen(game)
-    match each("q", "Ctrl-C", "term", "hup", "closed", "kill") {
-      "q" => quit(game)
-      "Ctrl-C" => game.type_text(ctrl_c)
-      "term" => game.signal(:term)
-      "hup" => game.signal(:hup)
-      "closed" => game.close_input()
-      else => {
-        wait(1s)
-        game.signal(:kill)
-      }
+    if each(true, false) {
+      end(game, each(Ending.all))
+    } else {
+      wait(1s)
+      game.signal(:kill)
+      expect game.wait_for_exit(1s) is not none
     }
 
-    expect game.wait_for_exit(1s) is not none
     again = start("2")
     expect_first_dig(again)
     expect screen(again) == before
@@ -90,7 +86,7 @@ test "if the folder is a file, the game says so, plays on and asks before quitti
     press(game, "", "Not saved")
     press(game, "q", "Your tags will be lost")
     press(game, "n\ry", "Egg 2 held")
-    expect screen(game).contains("Not saved")
+    expect is_warned(game)
     quit(game)
     expect read_file("digs") == "my letter"
   })
@@ -101,13 +97,13 @@ test "a full or slow disk is reported within a second, until a save works with n
     game = start("2")
     press(game, " a", "x -1  y 0  z 0")
     wait(1s)
-    good = read_file_bytes("digs/egg-2.save")
+    good = read_file_bytes(save_2)
     set_disk_fault(each(:full, :error, :slow(2s)))
     press(game, "aw3ddddddw n", "Not saved")
-    expect screen(game).contains("x -2  y -1  z 6") and read_file_bytes("digs/egg-2.save") == good
+    expect screen(game).contains("x -2  y -1  z 6") and read_file_bytes(save_2) == good
 
     set_disk_fault(:ok)
-    expect becomes_true(5s, () => not screen(game).contains("Not saved"))
+    expect becomes_true(5s, () => not is_warned(game))
     game.signal(:kill)
     again = start("2")
     expect_first_dig(again)
@@ -132,12 +128,12 @@ test "I'm told if the very last save fails" {
 test "a save that's cut short is set aside, and the panel says so until I change something" {
   with_folder(() => {
     quit(first_dig())
-    whole = read_file_bytes("digs/egg-2.save") else panic("there's no save")
+    whole = read_file_bytes(save_2) else panic("there's no save")
     cut = copy whole[..whole.size / 2]
-    write_file("digs/egg-2.save", cut)
+    write_file(save_2, cut)
 
     // With no terminal there's no panel, so the save is left for a game that has one.
-    expect run_command("2").exit_code == 1 and read_file_bytes("digs/egg-2.save") == cut
+    expect run_command("2").exit_code == 1 and read_file_bytes(save_2) == cut
 
     game = start("2")
     press(game, "", "Save was damaged")
@@ -170,8 +166,8 @@ test "with an empty shelf, a random egg starts with the help" {
 
 test "what g changes is saved, and g does nothing on the shelf" {
   with_folder(() => {
-    game = start("2", "Press Space to explore")
-    press(game, " {long_dig}aaag", "x 9  y -9  z 0")
+    game = start_afresh()
+    press(game, "{long_dig}aaag", "x 9  y -9  z 0")
     quit(game)
 
     shelf = start("", "Your shelf")
@@ -189,8 +185,8 @@ test "what g changes is saved, and g does nothing on the shelf" {
 
 test "a g that changes nothing begins no dig" {
   with_folder(() => {
-    game = start("2", "Press Space to explore")
-    game.type_text(" g")
+    game = start_afresh()
+    game.type_text("g")
     quit(game)
     quit(start("", "Press Space to explore"))
   })
@@ -243,8 +239,8 @@ test "a damaged save leaves the rest of the shelf working" {
   with_folder(() => {
     quit(first_dig())
     step_right_in("3")
-    whole = read_file_bytes("digs/egg-2.save") else panic("there's no save")
-    write_file("digs/egg-2.save", whole[..whole.size / 2])
+    whole = read_file_bytes(save_2) else panic("there's no save")
+    write_file(save_2, whole[..whole.size / 2])
     expect shelf_rows() == ["Egg 3  0 tags"]
     quit(start("2", "Save was damaged"))
   })
@@ -292,7 +288,7 @@ test "discarding the last row starts a random egg" {
     quit(first_dig())
     game = start("", "Your shelf")
     press(game, "xy", "Press Space to explore")
-    expect read_file("digs/egg-2.save") is none
+    expect read_file(save_2) is none
   })
 }
 
@@ -316,7 +312,7 @@ test "the shelf can't play or discard an egg that's in use, and says that before
 
 test "a dig that can't be discarded stays on the shelf" {
   with_folder(() => {
-    write_file("digs/egg-2.save", Save { egg: 2, best: 4 }.encode())
+    write_file(save_2, Save { egg: 2, best: 4 }.encode())
     step_right_in("2")
     game = start("", "Your shelf")
     set_disk_fault(:full)
@@ -335,7 +331,7 @@ test "whatever fails, the save is as the dig once was, and a skeleton that was s
     var played = Game.new(Egg.new(2))
     played.step(:left)
     first = played.dig()
-    write_file("digs/egg-2.save", Save { egg: 2, dig: first, best: 14 }.encode())
+    write_file(save_2, Save { egg: 2, dig: first, best: 14 }.encode())
     played.step(:up)
 
     simulate(except: [:slow], () => {
@@ -370,9 +366,7 @@ test "on a slow disk, keys don't wait for a save, but the real skeleton does" {
     expect becomes_true(100ms, () => screen(game).contains("x 0  y 0  z 0"))
     game.type_text("\ry")
     expect becomes_true(20s, () => screen(game).contains("Egg 2 held"))
-    expect stored_2().dig is none
-      and stored_2().best == 0
-      and not screen(game).contains("Not saved")
+    expect stored_2().dig is none and stored_2().best == 0 and not is_warned(game)
   })
 }
 

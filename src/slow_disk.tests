@@ -6,8 +6,8 @@ import server/scenarios {
 import ./drawings { cell }
 import ./keys
 import ./stage {
-  is_warned, play_long_dig, press, quit, save_untagged_dig, screen, shelf_rows, start, start_afresh,
-  stored_2, with_folder,
+  is_warned, play_long_dig, press, quit, save_2, save_untagged_dig, screen, shelf_rows, start,
+  start_afresh, stored_2, with_folder,
 }
 
 with scenarios
@@ -147,7 +147,7 @@ test "the warning shows while a removed save is slowly written again, however I 
   with_folder(() => {
     game = start_afresh()
     press(game, "\ry", "Egg 2 held")
-    remove_file("digs/egg-2.save")
+    remove_file(save_2)
     set_disk_fault(:slow(3s))
     key = each("n", "q", keys.ctrl_c)
     press(game, key, "Not saved")
@@ -203,7 +203,7 @@ fn expect_comparison_despite(presses: [(Hundredths, AnyKey)]) {
     }
 
     wait(10s)
-    expect (read_file_bytes("digs/egg-2.save") is none) == (fault is :full)
+    expect (read_file_bytes(save_2) is none) == (fault is :full)
     if is_stopped {
       expect game.exit_code() == 130
     } else {

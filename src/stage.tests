@@ -1,9 +1,12 @@
 // Helpers for the tests that run whole games on a simulated machine.
 import extra/tui
 import server/scenarios { HostProcess, becomes_true, start_command, read_file_bytes }
+import ./keys
 import ./main
 import ./player { long_dig }
 import ./save { Save }
+
+pub const save_2 = "digs/egg-2.save"
 
 pub fn with_folder(scene: fn()) {
   scenarios.run(main.main, autostart: false, settings: ["ONE_SLICE_DIR=digs"], scene)
@@ -30,6 +33,21 @@ pub fn start(egg: Str, expected: Str = "q quit") -> HostProcess {
 pub fn quit(game: HostProcess) {
   game.type_text("q")
   expect game.wait_for_exit(1s) == 0
+}
+
+// The ways of ending that give a game time to save, as a kill doesn't.
+pub type Ending = by_q | by_ctrl_c | by_term | by_hup | by_closing
+
+pub fn end(game: HostProcess, ending: Ending) {
+  match ending {
+    :by_q => quit(game)
+    :by_ctrl_c => game.type_text(keys.ctrl_c)
+    :by_term => game.signal(:term)
+    :by_hup => game.signal(:hup)
+    :by_closing => game.close_input()
+  }
+
+  expect game.wait_for_exit(1s) is not none
 }
 
 // The rows of the shelf that's on the screen.
@@ -64,7 +82,7 @@ pub fn discard(game: HostProcess, answer: Str = "y") {
 }
 
 pub fn stored_2() -> Save {
-  Save.decode(2, read_file_bytes("digs/egg-2.save") else panic("the save is gone"))
+  Save.decode(2, read_file_bytes(save_2) else panic("the save is gone"))
     else panic("the save isn't whole")
 }
 

@@ -180,3 +180,4 @@ passes has all of these, and that the generator hands out no other.
 | app, place, view, shelf_view, swing, main | The state of the interface, the keys and the animation |
 | slice_view, sketch_view, verdict_view, help_view, plot, palette | Drawing |
 | proofs/ | Lemmas for regions, tags and the way back |
+| scenes/ | Tests of whole games on a simulated machine, by subject, with their helpers in stage.tests |

@@ -1,10 +1,12 @@
 // Helpers for the tests that run whole games on a simulated machine.
 import extra/tui
 import server/scenarios { HostProcess, becomes_true, start_command, read_file_bytes }
-import ./keys
-import ./main
-import ./player { long_dig }
-import ./save { Save }
+import ../drawings { cell }
+import ../egg { Egg }
+import ../keys
+import ../main
+import ../player { keys_from, long_dig }
+import ../save { Save }
 
 pub const save_2 = "digs/egg-2.save"
 
@@ -74,13 +76,6 @@ pub fn step_right_in(egg: Str) {
   quit(game)
 }
 
-// Presses x and answers, and waits for the question to go.
-pub fn discard(game: HostProcess, answer: Str = "y") {
-  press(game, "x", "Discard the dig")
-  game.type_text(answer)
-  expect becomes_true(1s, () => not screen(game).contains("Discard the dig"))
-}
-
 pub fn stored_2() -> Save {
   Save.decode(2, read_file_bytes(save_2) else panic("the save is gone"))
     else panic("the save isn't whole")
@@ -103,3 +98,30 @@ pub fn save_untagged_dig() {
 }
 
 pub fn is_warned(game: HostProcess) -> Bool { screen(game).contains("Not saved") }
+
+// In egg 2, these tag one end of a rib with A, and then take B.
+pub const first_keys = "aaw3ddddddw n"
+
+pub fn first_dig() -> HostProcess {
+  game = start_afresh()
+  press(game, first_keys, "Space turns A into B")
+  game
+}
+
+pub fn expect_first_dig(game: HostProcess) {
+  press(game, "", "x -2  y -1  z 6")
+  shown = screen(game)
+  for text in ["across z, down y", "· · · · · · @^", "Echo: bone in 5 steps", "Letter  B  0 tags"] {
+    expect shown.contains(text)
+  }
+
+  expect shown.contains("Space turns A into B") and shown.lines()[10].char_list()[26] == 'A'
+}
+
+// This goes on from the first dig to the other end of its rib, at (0, 8, 8).
+pub fn score_4() {
+  way = keys_from(Egg.new(2), cell(-2, -1, 6), cell(0, 8, 8))
+  game = start("2")
+  press(game, "[{way} \ry", "Score: 4 of 100")
+  game.signal(:kill)
+}

@@ -3,14 +3,28 @@ import server/scenarios {
   DiskFault, HostProcess, becomes_true, consistently, read_file_bytes, remove_file, set_disk_fault,
   wait,
 }
-import ./drawings { cell }
-import ./keys
+import ../drawings { cell }
+import ../keys
 import ./stage {
   is_warned, play_long_dig, press, quit, save_2, save_untagged_dig, screen, shelf_rows, start,
   start_afresh, stored_2, with_folder,
 }
 
 with scenarios
+
+test "on a slow disk, keys don't wait for a save, but the real skeleton does" {
+  with_folder(() => {
+    game = start("2")
+    set_disk_fault(:slow(2s))
+    press(game, " d", "x 1  y 0  z 0")
+    wait(500ms)
+    game.type_text("a")
+    expect becomes_true(100ms, () => screen(game).contains("x 0  y 0  z 0"))
+    game.type_text("\ry")
+    expect becomes_true(20s, () => screen(game).contains("Egg 2 held"))
+    expect stored_2().dig is none and stored_2().best == 0 and not is_warned(game)
+  })
+}
 
 test "q and Ctrl-C wait for a slow save, and meanwhile the game says that it's not saved" {
   with_folder(() => {

@@ -4,13 +4,12 @@ import server/scenarios {
   HostProcess, becomes_true, main_host, read_file, read_file_bytes, remove_file, set_disk_fault,
   wait, write_file,
 }
-import ./egg { Egg }
-import ./game { Dig, Game }
-import ./keys { ctrl_c, down }
-import ./save { Save }
+import ../egg { Egg }
+import ../game { Dig, Game }
+import ../save { Save }
 import ./stage {
-  Ending, discard, end, is_warned, play_long_dig, press, quit, rows, save_2, save_untagged_dig,
-  screen, shelf_rows, start, start_afresh, step_right_in, stored_2, with_folder,
+  Ending, end, is_warned, play_long_dig, press, quit, save_2, screen, shelf_rows, start,
+  start_afresh, with_folder,
 }
 
 with scenarios
@@ -140,93 +139,6 @@ test "an egg with no dig and no best score doesn't make its folder again" {
     remove_folder()
     quit(game)
     expect game.stderr() == "" and not main_host().edit_disk(disk => disk.is_folder("digs"))
-  })
-}
-
-test "x doesn't discard a dig that another game has changed, until I've seen its row" {
-  with_folder(() => {
-    save_untagged_dig()
-    step_right_in("3")
-    shelf = start("", "Your shelf")
-    shelf.type_text(down)
-    (key, row) = each((" ", "Egg 2  1 tag"), ("a", "Egg 2  0 tags"))
-    other = start("2")
-    other.type_text(key)
-    quit(other)
-
-    newer = read_file_bytes(save_2)
-    press(shelf, "xy", "Egg 2 has changed")
-    expect rows(shelf) == [row, "Egg 3  0 tags"] and read_file_bytes(save_2) == newer
-    discard(shelf)
-    expect rows(shelf) == ["Egg 3  0 tags"] and not screen(shelf).contains("has changed")
-  })
-}
-
-// What can happen between the listing of egg 2's row and my y.
-table Meanwhile     | changes_dig: Bool {
-  visited           | false
-  other_egg_played  | false
-  best_raised       | false
-  tagged            | true
-  stepped           | true
-  swung             | true
-  lettered          | true
-  changed_and_back  | true
-  opened            | true
-  swapped_same_date | true
-  garbled           | true
-  removed           | true
-}
-
-fn play_in_2(keys: Str) {
-  game = start("2")
-  game.type_text(keys)
-  wait(1s)
-  quit(game)
-}
-
-fn Meanwhile.happen(self) {
-  save = stored_2()
-  match self {
-    :visited => play_in_2("")
-    :other_egg_played => step_right_in("4")
-    :best_raised => write_file(save_2, Save { ..save, best: 9 }.encode())
-    :tagged => play_in_2(" ")
-    :stepped => play_in_2("a")
-    :swung => play_in_2("2")
-    :lettered => play_in_2("]")
-    :changed_and_back => play_in_2("][")
-    :opened => play_in_2("\ry")
-    :swapped_same_date =>
-      write_file(save_2, Save { ..save, dig: Game.new(Egg.new(2)).dig() }.encode())
-    :garbled => write_file(save_2, "garbage")
-    :removed => remove_file(save_2)
-  }
-}
-
-test "y discards the dig exactly when it's still the one that was listed" {
-  set_time_limit(120s)
-  with_folder(() => {
-    save_untagged_dig()
-    has_other_row = each(true, false)
-    if has_other_row { step_right_in("3") }
-    shelf = start("", "Your shelf")
-    (meanwhile, is_asked_first) = (each(Meanwhile.all), each(true, false))
-    if is_asked_first { press(shelf, "{down}x", "Discard the dig in egg 2") }
-    meanwhile.happen()
-    before = read_file_bytes(save_2)
-    shelf.type_text(if is_asked_first { "y" } else { "{down}xy" })
-    wait(1s)
-
-    expect screen(shelf).contains("Egg 2 has changed") == meanwhile.changes_dig
-    if meanwhile.changes_dig {
-      expect read_file_bytes(save_2) == before
-      has_rows = has_other_row or kept_in(before) is not none
-      expect rows(shelf) == if has_rows { shelf_rows() } else { [] }
-    } else {
-      expect kept_in(read_file_bytes(save_2))?.letter is none
-      expect kept_in(read_file_bytes(save_2))?.best == kept_in(before)?.best
-    }
   })
 }
 

@@ -4,8 +4,8 @@ import ../drawings { cell }
 import ../keys
 import ../player { long_dig }
 import ./stage {
-  Ending, end, expect_first_dig, first_dig, press, quit, score_4, screen, shelf_rows, start,
-  start_afresh, stored_2, with_folder,
+  Ending, end, expect_first_dig, first_dig, play_long_dig, press, quit, score_4, screen, shelf_rows,
+  start, start_afresh, stored_2, with_folder,
 }
 
 with scenarios
@@ -78,6 +78,17 @@ test "a g that changes nothing begins no dig" {
     game.type_text("g")
     quit(game)
     quit(start("", "Press Space to explore"))
+  })
+}
+
+test "a first game with one tag leaves a best score of 1" {
+  with_folder(() => {
+    game = start_afresh()
+    play_long_dig(game)
+    press(game, "\ry", "Egg 2 held a Tyrannosaurus. Score: 1 of 100")
+    expect screen(game).contains("Bones found: 1 of 21   Correct matches: 0   Wrong (×): 0")
+    quit(game)
+    expect shelf_rows() == ["Egg 2  best 1"]
   })
 }
 

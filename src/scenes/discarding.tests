@@ -8,8 +8,8 @@ import ../game { Game }
 import ../keys
 import ../save { Save }
 import ./stage {
-  first_dig, first_keys, press, quit, rows, save_2, save_untagged_dig, score_4, screen, shelf_rows,
-  start, step_right_in, stored_2, with_folder,
+  first_dig, first_keys, press, quit, rows, save_2, save_long_dig, save_untagged_dig, score_4,
+  screen, shelf_rows, start, step_right_in, stored_2, with_folder,
 }
 
 with scenarios
@@ -49,6 +49,31 @@ test "discarding the last row starts a random egg" {
     game = start("", "Your shelf")
     press(game, "xy", "Press Space to explore")
     expect read_file(save_2) is none
+  })
+}
+
+test "if the last row has gone by itself, the empty shelf stays until I press n" {
+  with_folder(() => {
+    save_long_dig()
+    game = start("", "Your shelf")
+    remove_file(save_2)
+    press(game, "xy", "Egg 2 has changed")
+    shown = screen(game)
+    game.type_text("\rx")
+    wait(1s)
+    expect rows(game) == [] and screen(game) == shown
+    press(game, "n", "x 0  y 0  z 0")
+    expect not screen(game).contains("Press Space")
+  })
+}
+
+test "Ctrl-C while x asks ends the game, and keeps the dig" {
+  with_folder(() => {
+    save_long_dig()
+    game = start("", "Your shelf")
+    press(game, "x", "Discard the dig")
+    game.type_text(keys.ctrl_c)
+    expect game.wait_for_exit(1s) == 130 and shelf_rows() == ["Egg 2  1 tag"]
   })
 }
 

@@ -1,22 +1,28 @@
 // Whole games whose saves fail.
 import sim
 import server/scenarios {
-  becomes_true, read_file, read_file_bytes, set_disk_fault, start_command, wait, write_file,
+  becomes_true, read_file, read_file_bytes, remove_file, set_disk_fault, start_command, wait,
+  write_file,
 }
 import ../egg { Egg }
 import ../game { Game }
 import ../keys
 import ../save { Save }
 import ./stage {
-  expect_first_dig, first_dig, first_keys, is_warned, press, quit, save_2, screen, start, stored_2,
-  with_folder,
+  expect_first_dig, first_dig, first_keys, is_warned, play_long_dig, press, quit, save_2, screen,
+  shelf_rows, start, start_afresh, stored_2, with_folder,
 }
 
 with scenarios
 
+// Puts an ordinary file where the folder should be.
+fn block_folder() { write_file("digs", "my letter") }
+
+fn unblock_folder() { remove_file("digs") }
+
 test "if the folder is a file, the game says so, plays on and asks before quitting" {
   with_folder(() => {
-    write_file("digs", "my letter")
+    block_folder()
     game = first_dig()
     press(game, "", "Not saved")
     press(game, "q", "Your tags will be lost")
@@ -24,6 +30,47 @@ test "if the folder is a file, the game says so, plays on and asks before quitti
     expect is_warned(game)
     quit(game)
     expect read_file("digs") == "my letter"
+  })
+}
+
+test "the help covers a warning that's only there from the start, but not one about my change" {
+  with_folder(() => {
+    block_folder()
+    game = start("2", "Digs are saved as you play.")
+    expect not is_warned(game)
+    press(game, " ", "Not saved")
+    game.type_text("d")
+    wait(1s)
+    press(game, "?", "Not saved.")
+    expect not screen(game).contains("Digs are saved")
+  })
+}
+
+test "saying yes to quitting tries the save once more" {
+  with_folder(() => {
+    block_folder()
+    game = start_afresh()
+    play_long_dig(game)
+    press(game, "q", "Quit?")
+    unblock_folder()
+    game.type_text("y")
+    expect game.wait_for_exit(1s) == 0 and shelf_rows() == ["Egg 2  1 tag"]
+  })
+}
+
+test "n drops a save that's still failing, and the warning stays until a change is saved" {
+  with_folder(() => {
+    block_folder()
+    game = start_afresh()
+    press(game, "\ry", "Egg 2 held")
+    press(game, "n", "Egg 3")
+    unblock_folder()
+    wait(2s)
+    expect is_warned(game)
+    game.type_text("d")
+    expect becomes_true(1s, () => not is_warned(game))
+    quit(game)
+    expect shelf_rows() == ["Egg 3  0 tags"]
   })
 }
 

@@ -3,7 +3,8 @@ import server/scenarios { write_file }
 import ../keys
 import ../save { Save }
 import ./stage {
-  expect_first_dig, first_dig, press, quit, rows, screen, start, step_right_in, with_folder,
+  expect_first_dig, first_dig, press, quit, rows, screen, start, start_afresh, step_right_in,
+  with_folder,
 }
 
 with scenarios
@@ -17,6 +18,19 @@ test "the shelf has the eggs that I changed, the latest first, and Enter carries
     expect rows(game) == ["Egg 3  0 tags", "Egg 2  1 tag"]
     press(game, "{keys.down}\r", "Echo")
     expect_first_dig(game)
+  })
+}
+
+test "Enter plays the latest save, even if it's newer than the shelf's row" {
+  with_folder(() => {
+    first = start_afresh()
+    press(first, "d", "x 1  y 0  z 0")
+    quit(first)
+    shelf = start("", "Your shelf")
+    second = start("2")
+    press(second, "d", "x 2  y 0  z 0")
+    quit(second)
+    press(shelf, "\r", "x 2  y 0  z 0")
   })
 }
 

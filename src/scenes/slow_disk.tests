@@ -6,7 +6,7 @@ import server/scenarios {
 import ../drawings { cell }
 import ../keys
 import ./stage {
-  is_warned, play_long_dig, press, quit, save_2, save_untagged_dig, screen, shelf_rows, start,
+  is_warned, press, quit, save_2, save_long_dig, save_untagged_dig, screen, shelf_rows, start,
   start_afresh, stored_2, with_folder,
 }
 
@@ -41,6 +41,21 @@ test "q and Ctrl-C wait for a slow save, and meanwhile the game says that it's n
   })
 }
 
+test "while q waits for the save, keys do nothing, except that Ctrl-C changes the exit status" {
+  with_folder(() => {
+    save_untagged_dig()
+    game = start("2")
+    set_disk_fault(:slow(3s))
+    press(game, " q", "Waiting for the save")
+    game.type_text("a?")
+    wait(500ms)
+    expect screen(game).contains("x 11  y -9  z 0") and not screen(game).contains("Press Space")
+    game.type_text(keys.ctrl_c)
+    expect game.wait_for_exit(10s) == 130 and shelf_rows() == ["Egg 2  1 tag"]
+    quit(start("2", "x 11  y -9  z 0"))
+  })
+}
+
 test "a step shows at once while the disk is stuck" {
   with_folder(() => {
     game = start_afresh()
@@ -56,9 +71,7 @@ test "a step shows at once while the disk is stuck" {
 
 test "keys do nothing while the egg is being opened, and then the comparison stays" {
   with_folder(() => {
-    first = start_afresh()
-    play_long_dig(first)
-    quit(first)
+    save_long_dig()
     game = start("2")
     set_disk_fault(:slow(3s))
     press(game, "\r", "Open the egg?")

@@ -90,6 +90,12 @@ pub fn start_afresh() -> HostProcess {
 
 pub fn play_long_dig(game: HostProcess) { press(game, long_dig, "Space removes this tag") }
 
+pub fn save_long_dig() {
+  game = start_afresh()
+  play_long_dig(game)
+  quit(game)
+}
+
 // Leaves a dig in egg 2 in which Space would make the first tag.
 pub fn save_untagged_dig() {
   game = start_afresh()

@@ -12,7 +12,7 @@ import ./way
 // How the two skeletons have been turned from upright, in degrees.
 pub data Turn { around: Int = 0, over: Int = 0 }
 
-pub type Screen = help | exploring | confirming_finish | confirming_quit | comparing(Verdict, Turn)
+pub type Screen = help | exploring | confirming_open | confirming_quit | comparing(Verdict, Turn)
 
 // What the player has asked for, which has to wait until the save has worked or failed.
 pub type Goal = compare(Verdict) | quit_or_ask | quit | interrupt | suspend | next_egg
@@ -86,7 +86,7 @@ pub fn App.go_back(edit self, now: Duration) {
 pub fn App.pose(self, now: Duration) -> Pose { @swing?.pose(now) else at_rest(@game.direction) }
 
 // The real skeleton isn't shown until the dig's end has been saved, or that has failed.
-pub fn App.finish(edit self) {
+pub fn App.open_egg(edit self) {
   claim before Saves.flush() {
     last Saves.record(change) returned _ and change is :opened(_)
   }

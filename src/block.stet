@@ -53,29 +53,32 @@ pub type Material =
   | crystal  // a sealed hollow
 
 // How far the grid reaches from its middle cell.
-const half_length = 28
-const half_width = 20
+const grid_half_length = 28
+const grid_half_width = 20
 
-const length = 2 * half_length + 1
-const width = 2 * half_width + 1
+const length = 2 * grid_half_length + 1
+const width = 2 * grid_half_width + 1
 pub const cell_count = length * width * width
 
 pub type CellIndex = Int where 0 <= it < cell_count
 
 // Returns none for a cell outside the grid.
 pub fn Cell.index(self) -> CellIndex? {
-  if not (-half_length <= @x <= half_length) { return none }
-  if not (-half_width <= @y <= half_width and -half_width <= @z <= half_width) { return none }
-  ((@z + half_width) * width + @y + half_width) * length + @x + half_length
+  if not (-grid_half_length <= @x <= grid_half_length) { return none }
+  if not (-grid_half_width <= @y <= grid_half_width and -grid_half_width <= @z <= grid_half_width) {
+    return none
+  }
+
+  ((@z + grid_half_width) * width + @y + grid_half_width) * length + @x + grid_half_length
 }
 
 pub fn Cell.from_index(index: CellIndex) -> Cell {
   claim result.index() == index
 
   Cell {
-    x: index % length - half_length,
-    y: index / length % width - half_width,
-    z: index / length / width - half_width,
+    x: index % length - grid_half_length,
+    y: index / length % width - grid_half_width,
+    z: index / length / width - grid_half_width,
   }
 }
 

@@ -1,7 +1,7 @@
 // Small blocks for tests, drawn as text, and a way to read what the program draws.
 import extra/tui { Color, Frame, Style }
 import ./block { Block, Cell }
-import ./bones { Bone, farthest_pair }
+import ./bones { Bone }
 import ./egg { Egg }
 import ./fossil { Fossil }
 import ./regions { flood }

@@ -39,9 +39,9 @@ pub fn show(edit app: App) {
   match app.screen {
     :help => help(edit app)
     :exploring => handle_exploring(edit app)
-    :confirming_finish => {
+    :confirming_open => {
       if confirm(edit app, "Open the egg?", "This ends the search, and shows the real skeleton.") {
-        app.finish()
+        app.open_egg()
       }
     }
     :confirming_quit => if confirm(edit app, "Quit?", "Your tags will be lost.") {
@@ -110,7 +110,7 @@ fn handle_exploring(edit app: App) {
     app.notice = none
   }
 
-  if ui.is_pressed(:enter) { app.screen = :confirming_finish }
+  if ui.is_pressed(:enter) { app.screen = :confirming_open }
   if ui.is_pressed(:char('?')) { app.screen = :help }
   handle_quit(edit app)
 }

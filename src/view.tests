@@ -333,7 +333,7 @@ test "holding g crosses a real egg from slice to slice, as the plain model does"
   expect press(edit app, "").text().contains("Space removes this tag")
 }
 
-test "finishing shows the score, each bone and each wrong match" {
+test "opening shows the score, each bone and each wrong match" {
   var app = app_in([".....#/BBB#BB"])
   screen = press(edit app, " dd dd \ry").text()
   expect screen.contains("Egg 0 held a Tyrannosaurus. Score: 30 of 100")
@@ -426,7 +426,7 @@ test "each arrow turns the near side of the skeletons the way that it points" {
   expect app.screen is :comparing(_, turn) and turn == expected
 }
 
-test "the search goes on unless finishing is confirmed" {
+test "the search goes on unless opening is confirmed" {
   var app = app_in([".B"])
   expect press(edit app, " \r").text().contains("Open the egg?")
   _ = press(edit app, "\r {each("n", escape)}")

@@ -115,6 +115,8 @@ proof fn way_stays(game: Game, later: Game, cell: Cell, steps: Int) {
   }
 }
 
+// Nothing calls this. It's here to be proved, as the rule that holding g always gets there.
+//
 // If the shortest way has this many steps, the probe takes just that many and has then arrived. It
 // needs at most two presses for each, and one to face the tag.
 pub fn holding_g_gets_there(edit game: Game, steps: Size) -> Size {

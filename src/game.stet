@@ -14,6 +14,19 @@ pub table Heading | columns: Int | rows: Int {
   down            | 0            | 1
 }
 
+table Heading.opposite(self) -> Heading {
+  :left  => :right
+  :right => :left
+  :up    => :down
+  :down  => :up
+}
+
+// The next cell along a heading, in one of the slices through `from`. It's inline so that the
+// prover knows that a game's probe is in the grid, and so that this can't overflow.
+inline fn cell_ahead(from: Cell, direction: Direction, heading: Heading) -> Cell {
+  Section { center: from, direction }.cell_at(Offset { right: heading.columns, down: heading.rows })
+}
+
 pub type Game {
   pub readonly egg: Frozen<Egg>,
   pub readonly probe: Cell,
@@ -188,9 +201,8 @@ fn could_face(block: Block, trail: Set<Cell>, probe: Cell, heading: Heading) -> 
   claim result == can_face(block, trail.keys(), probe, heading)
 
   Direction.all.any(direction => {
-    section = Section { center: probe, direction }
-    ahead = section.cell_at(Offset { right: heading.columns, down: heading.rows })
-    behind = section.cell_at(Offset { right: -heading.columns, down: -heading.rows })
+    ahead = cell_ahead(probe, direction, heading)
+    behind = cell_ahead(probe, direction, heading.opposite())
     block.at(ahead) is not :hollow or trail.has(behind)
   })
 }
@@ -202,10 +214,7 @@ pub fn Game.section(self) -> Section { Section { center: @probe, direction: @dir
 
 // The cell that the probe would face, if it had this slice and this heading.
 pub fn Game.cell_facing(self, direction: Direction, heading: Heading) -> Cell {
-  Section { center: @probe, direction }.cell_at(Offset {
-    right: heading.columns,
-    down: heading.rows,
-  })
+  cell_ahead(@probe, direction, heading)
 }
 
 fn Game.cell_toward(self, heading: Heading) -> Cell { @cell_facing(@direction, heading) }
@@ -245,9 +254,12 @@ pub fn Game.swing_to(edit self, direction: Direction) {
   @direction = direction
 }
 
+// When several headings would do, the probe takes the first of these.
+pub fn Game.preferred_headings(self) -> [Heading; 5] { [@heading, :left, :right, :up, :down] }
+
 // The way to the bone that the probe faces, or else to another that it touches in this slice.
 fn Game.heading_to_bone(self) -> Heading? {
-  for heading in [@heading, :left, :right, :up, :down] {
+  for heading in @preferred_headings() {
     if @material_at(@cell_toward(heading)) is :bone { return heading }
   }
 

@@ -195,7 +195,7 @@ fn aim(game: Game, cells: Set<Cell>) -> (Direction, Heading)? {
   }
 
   for direction in [game.direction, game.direction.next(), game.direction.next().next()] {
-    for heading in [game.heading, :left, :right, :up, :down] {
+    for heading in game.preferred_headings() {
       if cells.has(game.cell_facing(direction, heading)) { return (direction, heading) }
     }
   }

@@ -177,7 +177,8 @@ passes has all of these, and that the generator hands out no other.
 | game, tags, echo, way, verdict | The rules of play, the way back, and the score |
 | save, folder, shelf | What's kept of an egg, its files and lock, and the list of them |
 | visit, keeper | Loading and saving one egg, and doing that on a thread of its own |
-| app, place, view, shelf_view, swing, main | The state of the interface, the keys and the animation |
-| slice_view, sketch_view, verdict_view, help_view, plot, palette | Drawing |
+| main, place, app, swing | Starting the program, the state of the interface, and the animation |
+| view, shelf_view, play_keys, question | The screens, and what each key does on them |
+| slice_view, panel_view, sketch_view, verdict_view, help_view, plot, palette | Drawing |
 | proofs/ | Lemmas for regions, tags and the way back |
 | scenes/ | Tests of whole games on a simulated machine, by subject, with their helpers in stage.tests |

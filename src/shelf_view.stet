@@ -4,8 +4,8 @@ import ./app { App }
 import ./folder { InUse }
 import ./keeper { Saves, read_shelf }
 import ./palette { accent, muted }
+import ./question { ask }
 import ./shelf { Row }
-import ./view { ask }
 
 pub data Shelf {
   rows: List<Row>,

@@ -1,21 +1,19 @@
 // What the screen shows, and what each key does.
 import extra/term_ui as ui
-import extra/tui { Key, Style }
+import extra/tui { Key }
 import ./app { App, Goal, Turn }
-import ./echo
-import ./game { Game, Heading }
+import ./game { Heading }
 import ./help_view
 import ./keeper { Saves }
 import ./palette { accent, muted }
-import ./section { Direction }
-import ./sketch_view
+import ./panel_view
+import ./play_keys { is_steered }
+import ./question { ask }
 import ./slice_view
-import ./tags { cells_with, letter_char }
 import ./verdict { Verdict }
 import ./verdict_view
 
 const panel_columns = 26
-const sketch_rows = 10
 const degrees_per_key = 10
 const frame_time = 30ms
 
@@ -97,19 +95,14 @@ fn key_hints(app: App) -> Str {
 fn exploration(app: App) {
   ui.row(height: :fill, () => {
     ui.canvas((edit frame) => slice_view.draw(edit frame, app.game, app.pose(ui.elapsed())))
-    ui.column(width: :fixed(panel_columns), padding: (1, 0), () => panel(app.game, warnings(app)))
+    ui.column(width: :fixed(panel_columns), padding: (1, 0), () => {
+      panel_view.show(app.game, warnings(app))
+    })
   })
 }
 
 fn handle_exploring(edit app: App) {
-  before = app.game.dig()
-  handle_moves(edit app)
-  handle_tagging(edit app.game)
-  if app.game.dig() != before {
-    Saves.record(:dug(app.game.dig()))
-    app.notice = none
-  }
-
+  play_keys.handle(edit app)
   if ui.is_pressed(:enter) { app.screen = :confirming_open }
   if ui.is_pressed(:char('?')) { app.screen = :help }
   handle_quit(edit app)
@@ -142,20 +135,6 @@ fn confirm(edit app: App, question: Str, consequence: Str) -> Bool {
   answer == true
 }
 
-// Returns none until the player says yes or no.
-pub fn ask(question: Str, consequence: Str, handle_other_keys: fn()) -> Bool? {
-  var answer: Bool? = none
-  ui.dialog(question, question, width: :fixed(54), () => {
-    ui.text(consequence)
-    if ui.is_pressed(:char('y'), help: "yes") { answer = true }
-    if ui.is_pressed(:char('n'), help: "no") or ui.is_pressed(:escape) { answer = false }
-    handle_other_keys()
-    ui.key_help()
-  })
-
-  answer
-}
-
 fn comparison(app: App, verdict: Verdict, turn: Turn) {
   verdict_view.show(app.game, verdict, turn)
   for warning in warnings(app) { ui.label(warning, style: palette.warning) }
@@ -182,91 +161,9 @@ fn handle_comparing(edit app: App) {
   if ui.is_pressed(:char('q')) { save_and(edit app, :quit) }
 }
 
-fn is_steered(heading: Heading) -> Bool { keys_for(heading).any(key => ui.is_pressed(key)) }
-
-table keys_for(heading: Heading) -> [Key; 2] {
-  :left  => [:left, :char('a')]
-  :right => [:right, :char('d')]
-  :up    => [:up, :char('w')]
-  :down  => [:down, :char('s')]
-}
-
-table digit_for(direction: Direction) -> Char {
-  :side => '1'
-  :top  => '2'
-  :end  => '3'
-}
-
-fn handle_moves(edit app: App) {
-  for heading in Heading.all {
-    if is_steered(heading) { app.step(heading) }
-  }
-
-  if ui.is_pressed(:char('g')) { app.go_back(ui.elapsed()) }
-  for direction in Direction.all {
-    if ui.is_pressed(:char(digit_for(direction))) { app.swing_to(direction, ui.elapsed()) }
-  }
-
-  next = app.game.direction.next()
-  if ui.is_pressed(:tab) { app.swing_to(next, ui.elapsed()) }
-  if ui.is_pressed(:tab, mods: :shift) { app.swing_to(next.next(), ui.elapsed()) }
-}
-
 // The timer makes the view run again, and only while the slice is swinging.
 fn animate(edit app: App) {
   if app.swing is some(swing) and ui.every("swing", frame_time) and swing.is_over(ui.elapsed()) {
     app.swing = none
-  }
-}
-
-fn handle_tagging(edit game: Game) {
-  if ui.is_pressed(:char(' ')) { game.toggle_tag() }
-  if ui.is_pressed(:char('n')) { game.take_unused_letter() }
-  if ui.is_pressed(:char('[')) { game.shift_letter(-1) }
-  if ui.is_pressed(:char(']')) { game.shift_letter(1) }
-}
-
-fn panel(game: Game, warned: [Text]) {
-  ui.label("ONE SLICE OF STONE", style: accent)
-  ui.label("Egg {game.egg.number}", style: muted)
-  for warning in warned { ui.label(warning, style: palette.warning) }
-  if warned.is_empty() { ui.label("") }
-  ui.row(
-    () => for direction in Direction.all {
-      style = Style { reverse: direction == game.direction, dim: direction != game.direction }
-      ui.label(" {digit_for(direction)} {direction.name} ", style: style)
-    }
-  )
-  ui.label("across {game.direction.across.name}, down {game.direction.down.name}", style: muted)
-  ui.label("x {game.probe.x}  y {game.probe.y}  z {game.probe.z}")
-  ui.label(echo_text(game))
-  ui.label("")
-  ui.row(gap: 1, () => {
-    ui.label("Letter")
-    ui.label(" {letter_char(game.letter)} ", style: palette.tag_style(game.letter))
-    ui.label(cells_with(game.tags, game.letter).size.with_noun("tag", "tags"))
-  })
-
-  ui.label(tagging_hint(game), style: accent)
-  ui.label("")
-  ui.label("Your skeleton", style: muted)
-  ui.canvas(height: :at_most(sketch_rows), (edit frame) => sketch_view.draw(edit frame, game))
-}
-
-fn echo_text(game: Game) -> Text {
-  match echo.steps_to_bone(game) {
-    none => "Echo: silent"
-    some(0) => "Echo: bone is touching"
-    some(steps) => "Echo: bone in {steps.with_noun("step", "steps")}"
-  }
-}
-
-// What Space would do.
-fn tagging_hint(game: Game) -> Text {
-  target = game.target() else return ""
-  match game.tags.get(target) {
-    none => "Space tags this bone"
-    some(letter) if letter == game.letter => "Space removes this tag"
-    some(letter) => "Space turns {letter_char(letter)} into {letter_char(game.letter)}"
   }
 }

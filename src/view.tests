@@ -1,6 +1,6 @@
 // A Session runs the view with no terminal.
 import random
-import extra/tui { Frame }
+import extra/tui { Frame, Style }
 import ./app { Turn }
 import ./drawings { cell, characters_of, dots_of, egg_of }
 import ./egg { Egg, EggNumber }
@@ -11,6 +11,7 @@ import ./save { Change }
 import ./shelf { Row }
 import ./swing
 import ./visit { Start }
+import ./section
 
 // Every egg starts afresh. The real saves are tested in scenes.tests.
 shared type FakeSaves {
@@ -36,9 +37,9 @@ FakeSaves is Saves {
 
 with Saves = FakeSaves {}
 
-fn App.new(egg: EggNumber) -> App { App { game: Game.new(Egg.new(egg)) } }
+fn App.new(egg: EggNumber) -> App { App { game: game.Game.new(Egg.new(egg)) } }
 
-fn app_in(layers: [Str]) -> App { App { game: Game.new(egg_of(layers)) } }
+fn app_in(layers: [Str]) -> App { App { game: game.Game.new(egg_of(layers)) } }
 
 fn render(edit session: ui.Session, edit app: App) -> Frame {
   session.render((edit provider) => with ui.View = edit provider { show(edit app) })
@@ -75,12 +76,12 @@ test "each arrow moves the probe the way that it points" {
 
 test "one key swings the slice to either of the other directions" {
   (keys, direction) = each(
-    ("\t", Direction.top),
-    (shift_tab, Direction.end),
-    ("\t\t\t", Direction.side),
-    ("2", Direction.top),
-    ("3", Direction.end),
-    ("31", Direction.side),
+    ("\t", section.Direction.top),
+    (shift_tab, section.Direction.end),
+    ("\t\t\t", section.Direction.side),
+    ("2", section.Direction.top),
+    ("3", section.Direction.end),
+    ("31", section.Direction.side),
   )
   var app = app_in(["."])
   screen = press(edit app, keys)

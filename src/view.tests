@@ -1,61 +1,15 @@
-// A Session runs the view with no terminal.
 import random
-import extra/tui { Frame, Style }
-import ./app { Turn }
-import ./drawings { cell, characters_of, dots_of, egg_of }
-import ./egg { Egg, EggNumber }
+import extra/tui { Color, Frame, Style }
+import ./drawings { cell, characters_of, dots_of }
+import ./harness { FakeSaves, app_in, app_in_egg, opened, press, render, three_bones_traced }
 import ./keys { ctrl_c, ctrl_z, down, escape, right, shift_tab }
 import ./model { Model, Press }
 import ./player { exposed_cells, go_to, long_dig, perfect_keys, tag }
-import ./save { Change }
 import ./shelf { Row }
 import ./swing
-import ./visit { Start }
 import ./section
 
-// Every egg starts afresh. The real saves are tested in scenes.tests.
-shared type FakeSaves {
-  changes: List<Change> = [],
-  is_broken: Bool = false,
-  is_stopping: Bool = false,
-}
-
-FakeSaves is Saves {
-  fn shelf(self) -> Saves.shelf { :rows([]) }
-  fn discard(self, _row: Row) -> Saves.discard { :discarded }
-  fn enter(self, egg: EggNumber) -> Saves.enter { :entered(Start { game: App.new(egg).game }) }
-  fn record(edit self, take change: Change) { @changes.push(change) }
-  fn flush(self) {}
-
-  fn wait_for_flush(self, _patience: Duration) -> Saves.wait_for_flush {
-    if @is_stopping { :canceled } else { :tried }
-  }
-
-  fn is_failing(self) -> Bool { @is_broken }
-  fn is_behind(self) -> Bool { @is_broken }
-}
-
 with Saves = FakeSaves {}
-
-fn App.new(egg: EggNumber) -> App { App { game: game.Game.new(Egg.new(egg)) } }
-
-fn app_in(layers: [Str]) -> App { App { game: game.Game.new(egg_of(layers)) } }
-
-fn render(edit session: ui.Session, edit app: App) -> Frame {
-  session.render((edit provider) => with ui.View = edit provider { show(edit app) })
-}
-
-// Returns the screen once it has settled.
-fn press(edit app: App, keys: Str, size: (Int, Int) = (80, 24)) -> Frame {
-  var session = ui.Session.new(size)
-  session.send_keys(keys)
-  for _ in 0..2 {
-    _ = render(edit session, edit app)
-    session.advance(1s)
-  }
-
-  render(edit session, edit app)
-}
 
 test "the arrows and the letters move the probe, which leaves a trail" {
   var app = app_in(["....B/###."])
@@ -131,10 +85,8 @@ fn echo_at_start(edit app: App) -> Text {
   line.cut_text("Echo: ").1 else panic("the panel has no echo")
 }
 
-fn opened(take app: App) -> Text { press(edit app, "\ry").text() }
-
 test "the echo leads to the last bone with no tag, though other bones' tags are all around it" {
-  var app = App.new(3)
+  var app = app_in_egg(3)
   neck = app.game.egg.bones.find_where(bone => bone.name == "neck") else panic("there's no neck")
   for letter, cells in exposed_cells(app.game.egg.value) {
     if letter != neck { tag(edit app.game, letter, cells) }
@@ -145,15 +97,6 @@ test "the echo leads to the last bone with no tag, though other bones' tags are 
   expect echo_at_start(edit app) == "silent" and opened(app).contains("Score: 96 of")
   tag(edit app.game, neck, [cell(-20, -4, -3)])
   expect echo_at_start(edit app) == "bone in 30 steps"
-}
-
-// Egg 2, with A on left rib 2, B on right rib 2 and C on right thigh b.
-fn three_bones_traced() -> App {
-  var app = App.new(2)
-  tag(edit app.game, 0, [cell(-2, -2, 6), cell(0, 8, 8)])
-  tag(edit app.game, 1, [cell(-2, 4, -5), cell(1, 12, 2)])
-  tag(edit app.game, 2, [cell(2, -1, -8), cell(7, 1, -8)])
-  app
 }
 
 test "until then, the echo leads to bone that has no tag nearby" {
@@ -170,7 +113,7 @@ test "a tag shows on its cell, and the panel says what Space would do" {
   expect press(edit app, "]][ 2").text().contains("@>C ▒")
 }
 
-fn characters_in(screen: Frame, color: tui.Color) -> Int {
+fn characters_in(screen: Frame, color: Color) -> Int {
   screen.runs()
     .sum(row => row.sum(run => if run.style.color == color { run.text.char_count() } else { 0 }))
 }
@@ -196,7 +139,7 @@ fn drawn_at(
 }
 
 test "on the screen, each two slices agree along the line that they share" (keys: List<Heading>) {
-  var app = App.new(1)
+  var app = app_in_egg(1)
   for index, heading in keys {
     app.game.step(heading)
     if index % 2 == 0 { app.game.toggle_tag() }
@@ -255,20 +198,20 @@ fn expect_g_to_do_nothing(edit app: App) {
 }
 
 test "g leads back to my tag, and stops there" {
-  var app = App.new(2)
+  var app = app_in_egg(2)
   _ = arrive(edit app, "{long_dig}aaag", 9, -9, :right)
   expect arrive(edit app, "gg", 11, -9, :right).contains("Space removes this tag")
   expect_g_to_do_nothing(edit app)
 }
 
 test "the last step faces the way that it went, and one more g faces the tag" {
-  var app = App.new(2)
+  var app = app_in_egg(2)
   expect arrive(edit app, "{long_dig}sg", 11, -9, :up).contains("Space tags this bone")
   expect arrive(edit app, "g", 11, -9, :right).contains("Space removes this tag")
 }
 
 test "with a letter that has no tags, g leads to the start" {
-  var app = App.new(2)
+  var app = app_in_egg(2)
   _ = arrive(edit app, "{long_dig}ng", 10, -9, :left)
   _ = arrive(edit app, "g".repeat(19), 0, 0, :down)
   expect_g_to_do_nothing(edit app)
@@ -276,13 +219,13 @@ test "with a letter that has no tags, g leads to the start" {
 }
 
 test "g steps between two dots that I never stepped between" {
-  var app = App.new(2)
+  var app = app_in_egg(2)
   _ = arrive(edit app, "ddsaa", 0, 1, :left)
   _ = arrive(edit app, "g", 0, 0, :up)
 }
 
 test "g goes around a hollow that has no dot" {
-  var app = App.new(2)
+  var app = app_in_egg(2)
   _ = arrive(edit app, "ddwwaa", 0, -2, :left)
   _ = arrive(edit app, "g", 1, -2, :right)
   _ = arrive(edit app, "ggggg", 0, 0, :left)
@@ -290,7 +233,7 @@ test "g goes around a hollow that has no dot" {
 }
 
 test "g leads to whichever of the letter's tags is nearer" {
-  var app = App.new(2)
+  var app = app_in_egg(2)
   _ = arrive(edit app, "{long_dig}awwd s", 10, -10, :down)
   expect app.game.tags.get(cell(11, -11)) == 0
   _ = arrive(edit app, "g", 10, -11, :up)
@@ -298,20 +241,20 @@ test "g leads to whichever of the letter's tags is nearer" {
 }
 
 test "g passes over a nearer tag with another letter" {
-  var app = App.new(2)
+  var app = app_in_egg(2)
   _ = arrive(edit app, "{long_dig}awwdn s[g", 10, -9, :down)
 }
 
 test "g does nothing in the help, in a question or in the comparison" {
   Saves.is_broken = true  // The question about quitting needs this.
-  var app = App.new(2)
+  var app = app_in_egg(2)
   _ = press(edit app, "{long_dig}aaa{each("?", "\r", "q", "\ry")}")
   expect app.screen is not :exploring
   expect_g_to_do_nothing(edit app)
 }
 
 test "holding g crosses a real egg from slice to slice, as the plain model does" {
-  var app = App.new(2)
+  var app = app_in_egg(2)
   egg = app.game.egg
   (first, last) = egg.bones[each(0, 9, 18)].ends
   tag(edit app.game, 0, [first, last])
@@ -357,7 +300,7 @@ test "a wrong match costs a point, and leaves each bone's percentage as it was" 
 }
 
 test "wrong matches don't take the score below 0" {
-  var app = App.new(2)
+  var app = app_in_egg(2)
   tag(edit app.game, 0, [cell(-2, -2, 6), cell(-2, 4, -5), cell(2, -1, -8)])
   screen = opened(app)
   expect screen.count(" 8% ") == 3 and screen.contains("Score: 0 of")
@@ -365,7 +308,7 @@ test "wrong matches don't take the score below 0" {
 }
 
 test "a spare letter on every bone isn't free" {
-  var app = App.new(2)
+  var app = app_in_egg(2)
   egg = app.game.egg
   for letter, cells in exposed_cells(egg.value) {
     (first, last) = egg.bones[letter].ends
@@ -394,7 +337,7 @@ test "each bone is listed with the letter that traced it" {
 }
 
 test "A and N, which share a color, are written once in each picture" {
-  var app = App.new(2)
+  var app = app_in_egg(2)
   tag(edit app.game, 0, [cell(-2, -2, 6), cell(0, 8, 8)])
   tag(edit app.game, 13, [cell(2, -1, -8), cell(7, 1, -8)])
   screen = press(edit app, "\ry")
@@ -522,7 +465,7 @@ test "on every screen, Ctrl-C and Ctrl-Z save before they stop the game" {
 }
 
 test "once the egg is open, the skeletons turn, the tags are final and n starts the next egg" {
-  var app = App.new(4_294_967_295)
+  var app = app_in_egg(4_294_967_295)
   upright = press(edit app, "\ry").text()
   expect app.game.egg.bones.all(bone => upright.contains(bone.name))
   expect press(edit app, "ddd ").text() != upright and press(edit app, "aaa").text() == upright
@@ -533,14 +476,14 @@ test "once the egg is open, the skeletons turn, the tags are final and n starts 
 test "the next egg has the next number, and starts afresh" {
   var app = app_in(["..B"])
   for keys in ["d] 2\ry", "n"] { _ = press(edit app, keys) }
-  expect app.game.egg.number == 1 and app.game.egg.bones == App.new(1).game.egg.bones
+  expect app.game.egg.number == 1 and app.game.egg.bones == app_in_egg(1).game.egg.bones
   expect app.game.tags.is_empty() and app.game.letter == 0 and app.game.trail.size == 1
   expect press(edit app, "\ry").text().contains("Egg 1 held a Diplodocus. Score: 0 of 100")
 }
 
 test "a perfect score can be earned with the keys alone" {
   set_time_limit(120s)
-  var app = App.new(u32(each(0..6)))
+  var app = app_in_egg(u32(each(0..6)))
   keys = perfect_keys(app.game.egg.value)
   screen = press(edit app, "{keys}\ry").text()
   expect screen.contains("Score: 100 of 100") and screen.contains("Wrong (×): 0")
@@ -569,7 +512,7 @@ test "the help fits the screen, and the key that closes it doesn't tag" {
 }
 
 // The terminal's theme chooses the others.
-fn is_fixed(color: tui.Color) -> Bool { color is :rgb(_, _, _) | :numbered(16..=255) }
+fn is_fixed(color: Color) -> Bool { color is :rgb(_, _, _) | :numbered(16..=255) }
 
 test "on every screen, the theme chooses both a character's color and its background, or neither" {
   Saves.is_broken = each(true, false)  // The question about quitting needs this.

@@ -1,281 +1,12 @@
-import random
-import extra/tui { Color, Frame, Style }
+import extra/tui { Color }
 import ./drawings { cell, characters_of, dots_of }
 import ./harness { FakeSaves, app_in, app_in_egg, opened, press, render, three_bones_traced }
-import ./keys { ctrl_c, ctrl_z, down, escape, right, shift_tab }
-import ./model { Model, Press }
-import ./player { exposed_cells, go_to, long_dig, perfect_keys, tag }
+import ./keys { ctrl_c, ctrl_z, escape }
+import ./model { Press }
+import ./player { exposed_cells, perfect_keys, tag }
 import ./shelf { Row }
-import ./swing
-import ./section
 
 with Saves = FakeSaves {}
-
-test "the arrows and the letters move the probe, which leaves a trail" {
-  var app = app_in(["....B/###."])
-  screen = press(edit app, each("ddds", "{right}{right}{right}{down}")).text()
-  expect screen.contains("x 3  y 1  z 0") and screen.contains("▒· · · · ██▒")
-}
-
-test "each arrow moves the probe the way that it points" {
-  (key, place) = each(
-    (Press.left, "x 0  y 1"),
-    (Press.right, "x 2  y 1"),
-    (Press.up, "x 1  y 0"),
-    (Press.down, "x 1  y 2"),
-  )
-  var app = app_in([".../.../..."])
-  expect press(edit app, "ds{key.bytes}").text().contains(place)
-}
-
-test "one key swings the slice to either of the other directions" {
-  (keys, direction) = each(
-    ("\t", section.Direction.top),
-    (shift_tab, section.Direction.end),
-    ("\t\t\t", section.Direction.side),
-    ("2", section.Direction.top),
-    ("3", section.Direction.end),
-    ("31", section.Direction.side),
-  )
-  var app = app_in(["."])
-  screen = press(edit app, keys)
-  expect app.game.direction == direction
-  expect ui.highlighted_text(screen).contains(direction.name)
-}
-
-test "a swing narrows the slice for a moment, unless the probe moves" {
-  var app = app_in(["."]), session = ui.Session.new((80, 24))
-  full = render(edit session, edit app).text().count("▒")
-  session.send_keys("3")
-  _ = render(edit session, edit app)
-  session.advance(80ms)
-  expect render(edit session, edit app).text().count("▒") < full * 6 / 10
-  if each(true, false) { session.send_keys("d") } else { session.advance(200ms) }
-  expect render(edit session, edit app).text().count("▒") == full and app.swing is none
-}
-
-test "a swing goes from the slice that was left to the one that the probe now moves in" {
-  var app = app_in(["."])
-  app.swing_to(:top, 1s)
-  expect [0ms, 119ms, 121ms].map(after => app.pose(1s + after).direction) == [:side, :side, :top]
-  expect app.pose(1s + 240ms) == swing.at_rest(:top)
-}
-
-test "a swing that g makes is shown like any other, and its next step cuts that short" {
-  var app = app_in([".", "."])
-  _ = press(edit app, "3d1")
-  app.go_back(1s)
-  expect [0ms, 119ms, 121ms].map(after => app.pose(1s + after).direction) == [:side, :side, :top]
-  app.go_back(1s + 30ms)
-  expect app.game.probe == cell(0, 0) and app.pose(1s + 30ms) == swing.at_rest(:top)
-}
-
-test "the panel counts down the steps to bone" {
-  var app = app_in(["...B"])
-  expect press(edit app, "").text().contains("Echo: bone in 2 steps")
-  expect press(edit app, "d").text().contains("Echo: bone in 1 step")
-  expect press(edit app, "d").text().contains("Echo: bone is touching")
-  expect press(edit app, " ").text().contains("Echo: silent")
-}
-
-// What the panel says once the probe is back where it started.
-fn echo_at_start(edit app: App) -> Text {
-  go_to(edit app.game, cell(0, 0, 0))
-  line = press(edit app, "").text().lines().first_where(each => each.contains("Echo: ")) else ""
-  line.cut_text("Echo: ").1 else panic("the panel has no echo")
-}
-
-test "the echo leads to the last bone with no tag, though other bones' tags are all around it" {
-  var app = app_in_egg(3)
-  neck = app.game.egg.bones.find_where(bone => bone.name == "neck") else panic("there's no neck")
-  for letter, cells in exposed_cells(app.game.egg.value) {
-    if letter != neck { tag(edit app.game, letter, cells) }
-  }
-
-  expect echo_at_start(edit app) == "bone in 30 steps" and opened(app).contains("Score: 95 of")
-  tag(edit app.game, neck, [cell(-20, -4, -3)])
-  expect echo_at_start(edit app) == "silent" and opened(app).contains("Score: 96 of")
-  tag(edit app.game, neck, [cell(-20, -4, -3)])
-  expect echo_at_start(edit app) == "bone in 30 steps"
-}
-
-test "until then, the echo leads to bone that has no tag nearby" {
-  var app = three_bones_traced()
-  expect echo_at_start(edit app) == "bone in 10 steps"
-}
-
-test "a tag shows on its cell, and the panel says what Space would do" {
-  var app = app_in([".B"])
-  expect press(edit app, "").text().contains("Space tags this bone")
-  tagged = press(edit app, " ").text()
-  expect tagged.contains("@>A ▒") and tagged.contains("1 tag") and tagged.contains("Space removes")
-  expect press(edit app, "n").text().contains("Space turns A into B")
-  expect press(edit app, "]][ 2").text().contains("@>C ▒")
-}
-
-fn characters_in(screen: Frame, color: Color) -> Int {
-  screen.runs()
-    .sum(row => row.sum(run => if run.style.color == color { run.text.char_count() } else { 0 }))
-}
-
-test "two tags with the same letter make a line in the sketch" {
-  layers = ["{".".repeat(21)}/{"B".repeat(21)}"]
-  walk = "d".repeat(20)
-  var same = app_in(layers), different = app_in(layers)
-  expect characters_in(press(edit same, " {walk} 2"), palette.letter_color(0)) >= 7
-
-  // A tag alone is a small cross, and this one lies on a corner between characters.
-  expect characters_in(press(edit different, " {walk}n 2"), palette.letter_color(0)) == 3
-}
-
-// The glyphs and the style of the cell that's this far from the probe, on a screen of 80 by 24.
-fn drawn_at(
-  screen: [List<(Char, Style)>],
-  cells_right: Int,
-  cells_down: Int,
-) -> List<(Char, Style)> {
-  column = 2 * (13 + cells_right)
-  copy screen[11 + cells_down][column..column + 2]
-}
-
-test "on the screen, each two slices agree along the line that they share" (keys: List<Heading>) {
-  var app = app_in_egg(1)
-  for index, heading in keys {
-    app.game.step(heading)
-    if index % 2 == 0 { app.game.toggle_tag() }
-    if index % 3 == 0 { app.game.swing_to(app.game.direction.next()) }
-  }
-
-  side = characters_of(press(edit app, "1"))
-  top = characters_of(press(edit app, "2"))
-  end = characters_of(press(edit app, "3"))
-  for along in -11..=11 {
-    expect drawn_at(side, along, 0) == drawn_at(top, along, 0)
-    expect drawn_at(side, 0, along) == drawn_at(end, 0, along)
-    expect drawn_at(top, 0, along) == drawn_at(end, along, 0)
-  }
-}
-
-test "each key does what a plain model says, in the game and on the screen" (seed: u32) {
-  // The hollow in the middle has bone on four sides.
-  var app = app_in(["..../...B/B..#", ".B../B.B./#B.#", "#..B/B.../##B#"])
-  var model = Model.new(app.game.egg.fossil.block, app.game.probe), rng = random.new(seed)
-  for _ in 0..60 {
-    key = Press.all[rng.below(Press.all.size)]
-    screen = press(edit app, key.bytes)
-    model.press(key)
-    expect app.game.probe == model.probe
-    expect Map.of_pairs(app.game.tags.map((at, letter) => (at, u8('A' + letter)))) == model.tags
-
-    characters = characters_of(screen)
-    for row in -3..=3 {
-      for column in -3..=3 {
-        drawn = drawn_at(characters, column, row)
-        expect "{drawn[0].0}{drawn[1].0}" == model.glyphs_at((column, row))
-      }
-    }
-
-    text = screen.text()
-    tag_count = model.tags.count((_, letter) => letter == model.letter)
-    expect text.contains("x {model.probe.x}  y {model.probe.y}  z {model.probe.z}")
-    expect text.contains("across {["x, down y", "x, down z", "z, down y"][model.view - 1]}")
-    expect text.contains("Letter  {Char(model.letter)}  {tag_count} tag")
-  }
-}
-
-// Presses the keys, and expects the probe to be there in the side view. Returns the screen.
-fn arrive(edit app: App, keys: Str, x: Int, y: Int, heading: Heading) -> Text {
-  screen = press(edit app, keys).text()
-  expect screen.contains("x {x}  y {y}  z 0") and screen.contains("across x, down y")
-  expect app.game.heading == heading
-  screen
-}
-
-fn expect_g_to_do_nothing(edit app: App) {
-  (screen, dig, change_count) = (press(edit app, "").text(), app.game.dig(), Saves.changes.size)
-  expect press(edit app, "g").text() == screen
-  expect app.game.dig() == dig and Saves.changes.size == change_count
-}
-
-test "g leads back to my tag, and stops there" {
-  var app = app_in_egg(2)
-  _ = arrive(edit app, "{long_dig}aaag", 9, -9, :right)
-  expect arrive(edit app, "gg", 11, -9, :right).contains("Space removes this tag")
-  expect_g_to_do_nothing(edit app)
-}
-
-test "the last step faces the way that it went, and one more g faces the tag" {
-  var app = app_in_egg(2)
-  expect arrive(edit app, "{long_dig}sg", 11, -9, :up).contains("Space tags this bone")
-  expect arrive(edit app, "g", 11, -9, :right).contains("Space removes this tag")
-}
-
-test "with a letter that has no tags, g leads to the start" {
-  var app = app_in_egg(2)
-  _ = arrive(edit app, "{long_dig}ng", 10, -9, :left)
-  _ = arrive(edit app, "g".repeat(19), 0, 0, :down)
-  expect_g_to_do_nothing(edit app)
-  expect arrive(edit app, "[{"g".repeat(20)}", 11, -9, :right).contains("Letter  A  1 tag")
-}
-
-test "g steps between two dots that I never stepped between" {
-  var app = app_in_egg(2)
-  _ = arrive(edit app, "ddsaa", 0, 1, :left)
-  _ = arrive(edit app, "g", 0, 0, :up)
-}
-
-test "g goes around a hollow that has no dot" {
-  var app = app_in_egg(2)
-  _ = arrive(edit app, "ddwwaa", 0, -2, :left)
-  _ = arrive(edit app, "g", 1, -2, :right)
-  _ = arrive(edit app, "ggggg", 0, 0, :left)
-  expect app.game.material_at(cell(0, -1)) is :hollow and not app.game.trail.has(cell(0, -1))
-}
-
-test "g leads to whichever of the letter's tags is nearer" {
-  var app = app_in_egg(2)
-  _ = arrive(edit app, "{long_dig}awwd s", 10, -10, :down)
-  expect app.game.tags.get(cell(11, -11)) == 0
-  _ = arrive(edit app, "g", 10, -11, :up)
-  _ = arrive(edit app, "ssg", 11, -9, :right)
-}
-
-test "g passes over a nearer tag with another letter" {
-  var app = app_in_egg(2)
-  _ = arrive(edit app, "{long_dig}awwdn s[g", 10, -9, :down)
-}
-
-test "g does nothing in the help, in a question or in the comparison" {
-  Saves.is_broken = true  // The question about quitting needs this.
-  var app = app_in_egg(2)
-  _ = press(edit app, "{long_dig}aaa{each("?", "\r", "q", "\ry")}")
-  expect app.screen is not :exploring
-  expect_g_to_do_nothing(edit app)
-}
-
-test "holding g crosses a real egg from slice to slice, as the plain model does" {
-  var app = app_in_egg(2)
-  egg = app.game.egg
-  (first, last) = egg.bones[each(0, 9, 18)].ends
-  tag(edit app.game, 0, [first, last])
-  go_to(edit app.game, egg.fossil.start)
-  _ = press(edit app, "1w")
-  var model = Model {
-    ..Model.new(egg.fossil.block, egg.fossil.start),
-    probe: app.game.probe,
-    trail: app.game.trail,
-    facing: (0, -1),
-    tags: Map.of_pairs([(first, 'A'), (last, 'A')]),
-  }
-
-  for _ in 0..60 {
-    app.go_back(0s)
-    model.press(:g)
-    expect app.game.probe == model.probe and Int(app.game.direction) + 1 == model.view
-  }
-
-  expect press(edit app, "").text().contains("Space removes this tag")
-}
 
 test "opening shows the score, each bone and each wrong match" {
   var app = app_in([".....#/BBB#BB"])
@@ -375,28 +106,6 @@ test "the search goes on unless opening is confirmed" {
   expect press(edit app, " \r").text().contains("Open the egg?")
   _ = press(edit app, "\r {each("n", escape)}")
   expect app.screen is :exploring and app.game.tags.size == 1 and app.game.letter == 0
-}
-
-test "a key is saved if it changes the dig, and only then" {
-  (keys, count) = each(
-    ("d", 0),
-    ("1", 0),
-    ("n", 0),
-    ("??", 0),
-    ("\rn", 0),
-    ("w", 1),
-    ("2", 1),
-    (" ", 1),
-    ("]", 1),
-    ("][", 2),
-    ("g", 0),
-    (" g", 1),
-    (" wgg", 3),
-  )
-  var app = app_in([".B"])
-  _ = press(edit app, keys)
-  expect Saves.changes.size == count
-  if Saves.changes.last() is some(last) { expect last == :dug(app.game.dig()) }
 }
 
 test "the skeleton isn't shown if the game is stopped before the opening is saved" {

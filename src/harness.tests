@@ -34,9 +34,9 @@ pub FakeSaves is Saves {
   fn is_behind(self) -> Bool { @is_broken }
 }
 
-pub fn app_in_egg(egg: EggNumber) -> App { App { game: game.Game.new(Egg.new(egg)) } }
+pub fn app_in_egg(egg: EggNumber) -> App { App { game: Game.new(Egg.new(egg)) } }
 
-pub fn app_in(layers: [Str]) -> App { App { game: game.Game.new(egg_of(layers)) } }
+pub fn app_in(layers: [Str]) -> App { App { game: Game.new(egg_of(layers)) } }
 
 // Egg 2, with A on left rib 2, B on right rib 2 and C on right thigh b.
 pub fn three_bones_traced() -> App {

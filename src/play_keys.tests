@@ -38,12 +38,12 @@ test "each arrow moves the probe the way that it points" {
 
 test "one key swings the slice to either of the other directions" {
   (keys, direction) = each(
-    ("\t", section.Direction.top),
-    (shift_tab, section.Direction.end),
-    ("\t\t\t", section.Direction.side),
-    ("2", section.Direction.top),
-    ("3", section.Direction.end),
-    ("31", section.Direction.side),
+    ("\t", Direction.top),
+    (shift_tab, Direction.end),
+    ("\t\t\t", Direction.side),
+    ("2", Direction.top),
+    ("3", Direction.end),
+    ("31", Direction.side),
   )
   var app = app_in(["."])
   screen = press(edit app, keys)

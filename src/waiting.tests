@@ -57,3 +57,17 @@ test "on every screen, Ctrl-C and Ctrl-Z save before they stop the game" {
   expect session.has_quit() == is_ctrl_c and app.was_interrupted == is_ctrl_c
   expect session.take_hand_over() != is_ctrl_c
 }
+
+test "Ctrl-Z doesn't stop the game in the middle of a wait" {
+  Saves.is_stopping = true  // The wait never ends.
+  var app = app_in([".B"]), session = ui.Session.new((80, 24))
+  session.send_keys("{each("q", "\ry")}{ctrl_z}")
+  _ = render(edit session, edit app)
+  expect session.active_events().has(:key(:char('z'), :ctrl))
+
+  // Nor is it kept for afterwards.
+  Saves.is_stopping = false
+  session.advance(1s)
+  _ = render(edit session, edit app)
+  expect not session.take_hand_over()
+}

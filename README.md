@@ -179,6 +179,7 @@ passes has all of these, and that the generator hands out no other.
 | visit, keeper | Loading and saving one egg, and doing that on a thread of its own |
 | main, place, app, swing | Starting the program, the state of the interface, and the animation |
 | view, shelf_view, play_keys, question | The screens, and what each key does on them |
+| waiting | Holding up an opening or a way of leaving until the save has been tried |
 | slice_view, panel_view, sketch_view, verdict_view, help_view, plot, palette | Drawing |
 | proofs/ | Lemmas for regions, tags and the way back |
 | scenes/ | Tests of whole games on a simulated machine, by subject, with their helpers in stage.tests |

@@ -6,24 +6,32 @@ import ./keeper { Saves, read_shelf }
 import ./section { Direction }
 import ./shelf
 import ./swing { Pose, Swing, at_rest }
-import ./verdict { Verdict, judge }
+import ./verdict { Verdict }
 import ./way
 
 // How the two skeletons have been turned from upright, in degrees.
 pub data Turn { around: Int = 0, over: Int = 0 }
 
-pub type Screen = help | exploring | confirming_open | confirming_quit | comparing(Verdict, Turn)
+pub type Screen =
+  | help
+  | exploring
+  | confirming_open
+  | confirming_quit
+  | revealing(Verdict)  // the comparison's first frame, before its keys work
+  | comparing(Verdict, Turn)
 
 // What the player has asked for, which has to wait until the save has worked or failed.
 pub type Goal = compare(Verdict) | quit_or_ask | quit | interrupt | suspend | next_egg
 
+pub type Phase =
+  | playing
+  | waiting(Goal)  // The screen is kept for afterwards, but takes no keys.
+  | interrupted    // Ctrl-C has ended the game.
+
 pub data App {
   game: Game,
   screen: Screen = :exploring,
-  waiting_to: Goal? = none,
-  // The comparison takes no keys until then.
-  has_drawn_comparison: Bool = false,
-  was_interrupted: Bool = false,
+  phase: Phase = :playing,
   swing: Swing? = none,
   // Why the egg started afresh, or why the next one couldn't be started.
   notice: Text? = none,
@@ -84,41 +92,6 @@ pub fn App.go_back(edit self, now: Duration) {
 }
 
 pub fn App.pose(self, now: Duration) -> Pose { @swing?.pose(now) else at_rest(@game.direction) }
-
-// The real skeleton isn't shown until the dig's end has been saved, or that has failed.
-pub fn App.open_egg(edit self) {
-  claim before Saves.flush() {
-    last Saves.record(change) returned _ and change is :opened(_)
-  }
-
-  claim Saves.flush called and @waiting_to is some(:compare(_)) and @screen is :exploring
-
-  verdict = judge(@game.egg.value, @game.tags)
-  Saves.record(:opened(verdict.score()))
-  Saves.flush()
-  (@screen, @notice, @waiting_to) = (:exploring, none, :compare(verdict))
-}
-
-// Returns what was being waited for, once the save has been tried. If that's the comparison, this
-// shows it.
-pub fn App.end_wait(edit self, patience: Duration) -> Goal? {
-  claim if result is not none
-      or (old @screen is not :comparing(_, _) and @screen is :comparing(_, _)) {
-    Saves.wait_for_flush returned :tried
-  }
-
-  claim if old @waiting_to is some(:compare(_)) {
-    if Saves.wait_for_flush returned :tried {
-      @screen is :comparing(_, _)
-    } else {
-      @waiting_to is some(:compare(_))
-    }
-  }
-
-  if Saves.wait_for_flush(patience) is not :tried { return none }
-  if @waiting_to is some(:compare(verdict)) { @screen = :comparing(verdict, Turn {}) }
-  @waiting_to.take()
-}
 
 // The first egg comes after the last.
 pub fn App.start_next_egg(edit self) {

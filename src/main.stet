@@ -58,7 +58,7 @@ fn play(egg: EggNumber?) -> ui.Ending {
     Log.line("Not saved")
   }
 
-  if place is :egg(app) and app.was_interrupted { :interrupted } else { ending }
+  if place is :egg(app) and app.phase is :interrupted { :interrupted } else { ending }
 }
 
 // This is asked before the terminal is taken over. The egg is only entered after that, since a

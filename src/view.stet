@@ -1,37 +1,35 @@
-// What the screen shows, and what each key does.
+// An egg's screens, and the keys that lead from one to another.
 import extra/term_ui as ui
 import extra/tui { Key }
-import ./app { App, Goal, Turn }
+import ./app { App, Turn }
 import ./game { Heading }
 import ./help_view
 import ./keeper { Saves }
-import ./palette { accent, muted }
+import ./palette { muted }
 import ./panel_view
 import ./play_keys { is_steered }
 import ./question { ask }
 import ./slice_view
 import ./verdict { Verdict }
 import ./verdict_view
+import ./waiting { open_egg, save_and }
 
 const panel_columns = 26
 const degrees_per_key = 10
 const frame_time = 30ms
-
-// A quick disk saves in this time, and then no key that was typed ahead is lost to a wait.
-const quick_save = 100ms
 
 const closing_keys: [Key; 4] = [:char(' '), :enter, :escape, :char('?')]
 
 // This runs again after every key or timer, so the state changes only inside a handler.
 pub fn show(edit app: App) {
   animate(edit app)
-  if app.screen is :comparing(verdict, turn) {
-    comparison(app, verdict, turn)
-  } else {
-    exploration(app)
+  match app.screen {
+    :help | :exploring | :confirming_open | :confirming_quit => exploration(app)
+    :revealing(verdict) => comparison(app, verdict, Turn {})
+    :comparing(verdict, turn) => comparison(app, verdict, turn)
   }
 
-  if app.waiting_to is not none { return waiting(edit app) }
+  if app.phase is :waiting(_) { return waiting.show(edit app) }
   ui.label(key_hints(app), style: muted)
   handle_stopping(edit app)
   match app.screen {
@@ -39,12 +37,15 @@ pub fn show(edit app: App) {
     :exploring => handle_exploring(edit app)
     :confirming_open => {
       if confirm(edit app, "Open the egg?", "This ends the search, and shows the real skeleton.") {
-        app.open_egg()
+        open_egg(edit app)
       }
     }
     :confirming_quit => if confirm(edit app, "Quit?", "Your tags will be lost.") {
       save_and(edit app, :quit)
     }
+    // Keys that were already in line when the wait ended come before the next frame, and this timer
+    // comes after it.
+    :revealing(verdict) => if ui.after("drawn", 1ms) { app.screen = :comparing(verdict, Turn {}) }
     :comparing(_, _) => handle_comparing(edit app)
   }
 }
@@ -56,39 +57,11 @@ fn handle_stopping(edit app: App) {
   if ui.is_pressed(:char('z'), mods: :ctrl) { save_and(edit app, :suspend) }
 }
 
-fn save_and(edit app: App, take goal: Goal) {
-  app.waiting_to = goal
-  Saves.flush()
-  go_on_if_saved(edit app, quick_save)
-}
-
-// The view keeps running during a wait, so that "Not saved" can come up. Only Ctrl-C does anything.
-fn waiting(edit app: App) {
-  is_opening = app.waiting_to is some(:compare(_))
-  ui.label(if is_opening { "Opening the egg" } else { "Waiting for the save" }, style: accent)
-  if ui.is_pressed(:char('c'), mods: :ctrl) { app.waiting_to = :interrupt }
-  _ = ui.is_pressed(:char('z'), mods: :ctrl)
-  if ui.every("wait", frame_time) { go_on_if_saved(edit app, 0s) }
-}
-
-fn go_on_if_saved(edit app: App, patience: Duration) {
-  goal = app.end_wait(patience) else return
-  match goal {
-    :compare(_) => {}
-    :quit_or_ask if Saves.is_failing() and not app.game.tags.is_empty() =>
-      app.screen = :confirming_quit
-    :quit_or_ask | :quit => ui.quit()
-    :interrupt => {
-      app.was_interrupted = true
-      ui.quit()
-    }
-    :suspend => ui.hand_over()
-    :next_egg => app.start_next_egg()
-  }
-}
-
 fn key_hints(app: App) -> Str {
-  if app.screen is :comparing(_, _) { return "arrows turn the skeletons  n next egg  q quit" }
+  if app.screen is :revealing(_) | :comparing(_, _) {
+    return "arrows turn the skeletons  n next egg  q quit"
+  }
+
   "arrows move  Tab swing  Space tag  n new letter  Enter finish  ? help  q quit"
 }
 
@@ -141,13 +114,6 @@ fn comparison(app: App, verdict: Verdict, turn: Turn) {
 }
 
 fn handle_comparing(edit app: App) {
-  // Keys that were already in line when the wait ended come before the next frame, and this timer
-  // comes after it.
-  if not app.has_drawn_comparison {
-    app.has_drawn_comparison = ui.after("drawn", 1ms)
-    return
-  }
-
   if edit app.screen is :comparing(_, turn) {
     for heading in Heading.all {
       if is_steered(heading) {

@@ -1,8 +1,5 @@
-// Opening and quitting, which wait for the save.
-import extra/term_ui as ui
 import ./app { Turn }
 import ./harness { FakeSaves, app_in, press, render }
-import ./keeper { Saves }
 import ./keys { ctrl_c, ctrl_z }
 
 with Saves = FakeSaves {}
@@ -20,7 +17,9 @@ test "a key that's in line when the opening's wait ends does nothing" {
   session.advance(1s)
   session.send_keys(each("n", "q", "d"))
   expect render(edit session, edit app).text().contains("The real one") and not session.has_quit()
-  expect app.screen is :comparing(_, turn) and turn == Turn {}
+  session.advance(1s)
+  _ = render(edit session, edit app)
+  expect app.screen is :comparing(_, turn) and turn == Turn {} and not session.has_quit()
 }
 
 test "quitting doesn't ask while saves work" {
@@ -54,7 +53,7 @@ test "on every screen, Ctrl-C and Ctrl-Z save before they stop the game" {
   session.send_keys(if is_ctrl_c { ctrl_c } else { ctrl_z })
   _ = render(edit session, edit app)
   expect Saves.flush.calls.size == flush_count + 1 and app.screen == screen
-  expect session.has_quit() == is_ctrl_c and app.was_interrupted == is_ctrl_c
+  expect session.has_quit() == is_ctrl_c and (app.phase is :interrupted) == is_ctrl_c
   expect session.take_hand_over() != is_ctrl_c
 }
 

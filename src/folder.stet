@@ -71,8 +71,9 @@ pub fn Lock.is_held(self) -> Bool {
   io.stat(lock_path(@egg)) is some(named) and named.is_same_file(@file.stat())
 }
 
-// If this fails or the game is killed, the file is still whole.
-pub fn Lock.write(self, save: Save) {
+// An empty save has no file, so that's removed. If this fails or the game is killed, no file is
+// left half written.
+pub fn Lock.write_or_remove(self, save: Save) {
   require save.egg == @egg
 
   if save.is_empty() { io.remove(save_path(@egg)) } else { io.save(save_path(@egg), save.encode()) }

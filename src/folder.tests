@@ -9,7 +9,7 @@ test "a save goes in ONE_SLICE_DIR or else the home folder, and the folder is ma
   is_named = each(true, false)
   if is_named { Env.vars["ONE_SLICE_DIR"] = "my/digs" }
   expect read(2) is :nothing
-  lock(2).write(Save { egg: 2, best: 4 })
+  lock(2).write_or_remove(Save { egg: 2, best: 4 })
   expect read(2) == :found(Save { egg: 2, best: 4 }) and read(3) is :nothing
   expect Fs.files.has(if is_named { "my/digs/egg-2.save" } else { saved_at })
 }
@@ -46,7 +46,7 @@ test "each damaged save is kept under a name of its own" {
 }
 
 test "a save that can't be read isn't taken for a missing or a damaged one" {
-  lock(2).write(Save { egg: 2, best: 4 })
+  lock(2).write_or_remove(Save { egg: 2, best: 4 })
   Fs.denied = [saved_at]
   expect read(2) fails io.Error { reason: :denied, .. }
 }

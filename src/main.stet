@@ -15,7 +15,7 @@ import ./place { Place }
 import ./visit
 
 // These two have claims about what they may write over.
-claim never uses folder.Lock.write except [visit.Visit.save, visit.discard]
+claim never uses folder.Lock.write_or_remove except [visit.Visit.save, visit.discard]
 
 // Explores a fossil egg, one slice at a time.
 data Options {

@@ -23,6 +23,11 @@ pub fn Save.is_empty(self) -> Bool { @dig is none and @best is none }
 // Changes whenever the dig does, even if that's then changed back.
 pub fn Save.fingerprint(self) -> u64 { xxh.xxh64(bytes.encode(Save { ..self, best: none })) }
 
+// Keeps the higher of this score and the best so far.
+pub fn Save.with_score(take self, score: Score) -> Save {
+  Save { ..self, best: max(@best else score, score) }
+}
+
 pub type Change = dug(Dig) | opened(Score) | discarded
 
 pub fn Save.after(self, change: Change, now: Moment) -> Save {
@@ -39,7 +44,7 @@ pub fn Save.after(self, change: Change, now: Moment) -> Save {
 
   match change {
     :dug(dig) => Save { ..self, dig, played: now }
-    :opened(score) => Save { ..self, dig: none, best: max(@best else score, score), played: now }
+    :opened(score) => Save { ..self, dig: none, played: now }.with_score(score)
     :discarded => Save { ..self, dig: none }
   }
 }

@@ -18,8 +18,8 @@ fn row_of(save: Save) -> Row {
 // The egg that was played last comes first.
 pub fn read_rows() -> List<Row> {
   folder
-    .read_all(save => (save.played, row_of(save)))
-    .filter(((_, row)) => row.tag_count is not none or row.best is not none)
+    .read_all(save => if save.is_empty() { none } else { some((save.played, row_of(save))) })
+    .filter_map(listed => listed)
     .sorted_by(((played, row)) => (-played.micros(), row.egg))
     .map(((_, row)) => row)
 }

@@ -9,7 +9,7 @@ with Env = FakeEnv { vars: Map.of_pairs([("ONE_SLICE_DIR", "digs")]) },
 
 fn listed() -> List<Text> { read_rows().map(row => row.text()) }
 
-fn put(save: Save) { folder.lock(save.egg).write(save) }
+fn put(save: Save) { folder.lock(save.egg).write_or_remove(save) }
 
 expect Row { egg: 2, tag_count: 4, best: 14, fingerprint: 0 }.text() == "Egg 2  4 tags  best 14"
 expect Row { egg: 2, tag_count: 1, best: none, fingerprint: 0 }.text() == "Egg 2  1 tag"

@@ -77,7 +77,7 @@ spec fn Visit.may_replace(self, stored: Stored, next: Save) -> Bool {
 // With no change, this only writes if the file no longer has all that was saved.
 pub fn Visit.save(edit self, change: Change?, now: Moment) {
   // A lock only keeps other games out, so the file is read before each write.
-  claim before Lock.write(_, next) {
+  claim before Lock.write_or_remove(_, next) {
     last read_playable returned stored
       and (old self).may_replace(stored, next)
       and if stored is :damaged { Lock.set_aside returned _ }
@@ -103,7 +103,7 @@ pub fn Visit.save(edit self, change: Change?, now: Moment) {
   @latest = max(now, @latest + 1us)
   next = if change is some(made) { @saved.after(made, @latest) } else { @saved }
   @attempted = next
-  lock.write(next)
+  lock.write_or_remove(next)
   (@saved, @attempted) = (next, none)
 }
 
@@ -124,16 +124,12 @@ fn caught_up(known: Save, found: Save) -> Save? {
   }
 
   if found.dig != known.dig { return none }
-  if known.best is some(best) {
-    Save { ..found, best: max(found.best else best, best) }
-  } else {
-    found
-  }
+  if known.best is some(best) { found.with_score(best) } else { found }
 }
 
 // Returns false, and leaves the file alone, if the dig has changed since this row was listed.
 pub fn discard(row: Row) -> Bool {
-  claim before Lock.write(_, next) {
+  claim before Lock.write_or_remove(_, next) {
     last folder.read returned stored
       and stored is :found(save)
       and save.fingerprint() == row.fingerprint
@@ -143,6 +139,6 @@ pub fn discard(row: Row) -> Bool {
   lock = folder.lock(row.egg)
   :found(save) = folder.read(row.egg) else return false
   if save.fingerprint() != row.fingerprint { return false }
-  lock.write(save.after(:discarded, save.played))
+  lock.write_or_remove(save.after(:discarded, save.played))
   true
 }

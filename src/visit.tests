@@ -14,7 +14,7 @@ fn dig_toward(heading: Heading) -> Dig {
   game.dig()
 }
 
-fn put(dig: Dig?, best: Score?) { folder.lock(2).write(Save { egg: 2, dig, best }) }
+fn put(dig: Dig?, best: Score?) { folder.lock(2).write_or_remove(Save { egg: 2, dig, best }) }
 
 fn holds(dig: Dig?, best: Score?) -> Bool {
   folder.read(2) is :found(save) and save.dig == dig and save.best == best

@@ -54,18 +54,18 @@ const recorded = tasks.Notify.new()
 // Wakes when a save has been tried, or `Saves.is_failing` changes.
 pub const status_changed = tasks.Notify.new()
 
-// With no change, the file is only checked. `since` is the time of the oldest entry that this one
-// stands for.
-data Entry { change: Change?, made: Moment, since: MonotonicTime }
+// A repair only writes if the file no longer has what was saved.
+type Job = save(Change) | repair
 
-fn Entry.new(take change: Change?) -> Entry {
-  Entry { change, made: Clock.now(), since: Clock.monotonic() }
-}
+// `since` is the time of the oldest entry that this one stands for.
+data Entry { job: Job, made: Moment, since: MonotonicTime }
 
-// Each change takes the place of all before it.
+fn Entry.new(take job: Job) -> Entry { Entry { job, made: Clock.now(), since: Clock.monotonic() } }
+
+// Each change takes the place of all before it. Saving one repairs the file too.
 fn merged(take earlier: Entry?, take later: Entry) -> Entry {
   first = earlier else return later
-  if later.change is none { first } else { Entry { ..later, since: first.since } }
+  if later.job is :repair { first } else { Entry { ..later, since: first.since } }
 }
 
 // What isn't saved yet.
@@ -99,9 +99,9 @@ fn Backlog.add(edit self, take entry: Entry) {
   recorded.wake_all()
 }
 
-fn Backlog.flush(edit self, take check: Entry) {
+fn Backlog.flush(edit self, take repair: Entry) {
   @is_flushing = true
-  @add(check)
+  @add(repair)
 }
 
 fn Backlog.is_flushing(self) -> Bool { @is_flushing }
@@ -126,7 +126,11 @@ fn Backlog.begin_write(edit self) -> Entry? {
 
 // A change that failed stays, to be tried again.
 fn Backlog.end_write(edit self, has_worked: Bool, now: MonotonicTime) {
-  if has_worked and @writing.take()?.change is not none { @is_in_doubt = false }
+  if has_worked {
+    if @writing?.job is some(:save(_)) { @is_in_doubt = false }
+    @writing = none
+  }
+
   if @waiting is none { @is_flushing = false }
   @has_failed = not has_worked
   @check_age(now)
@@ -167,10 +171,17 @@ fn save_backlog(edit current: Visit?) {
   entry = Unsaved.begin_write() else return
   var has_worked = true
   if edit current is some(stay) {
-    stay.save(entry.change, entry.made) catch _ { has_worked = false }
+    carry_out(edit stay, entry) catch _ { has_worked = false }
   }
 
   Unsaved.end_write(has_worked, Clock.monotonic())
+}
+
+fn carry_out(edit stay: Visit, entry: Entry) {
+  match entry.job {
+    :save(change) => stay.save(change, entry.made)
+    :repair => stay.repair(entry.made)
+  }
 }
 
 fn autosave() {
@@ -208,9 +219,9 @@ pub Keeper is Saves {
     }
   }
 
-  fn record(self, take change: Change) { Unsaved.add(Entry(change)) }
+  fn record(self, take change: Change) { Unsaved.add(Entry(:save(change))) }
 
-  fn flush(self) { Unsaved.flush(Entry(none)) }
+  fn flush(self) { Unsaved.flush(Entry(:repair)) }
 
   fn wait_for_flush(self, patience: Duration) -> Saves.wait_for_flush {
     is_tried = status_changed.wait_until(patience, () => not Unsaved.is_flushing())

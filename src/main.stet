@@ -14,8 +14,12 @@ import ./keeper { Keeper, Saves }
 import ./place { Place }
 import ./visit
 
-// These two have claims about what they may write over.
-claim never uses folder.Lock.write_or_remove except [visit.Visit.save, visit.discard]
+// These have claims about what they may write over.
+claim never uses folder.Lock.write_or_remove except [
+  visit.Visit.save,
+  visit.Visit.repair,
+  visit.discard,
+]
 
 // Explores a fossil egg, one slice at a time.
 data Options {

@@ -74,36 +74,60 @@ spec fn Visit.may_replace(self, stored: Stored, next: Save) -> Bool {
   }
 }
 
-// With no change, this only writes if the file no longer has all that was saved.
-pub fn Visit.save(edit self, change: Change?, now: Moment) {
-  // A lock only keeps other games out, so the file is read before each write.
-  claim before Lock.write_or_remove(_, next) {
-    last read_playable returned stored
-      and (old self).may_replace(stored, next)
-      and if stored is :damaged { Lock.set_aside returned _ }
-  }
+// A lock only keeps other games out, so each write has to go by a fresh read of the file.
+spec fn Visit.may_write(self, next: Save) -> Bool {
+  last read_playable returned stored
+    and @may_replace(stored, next)
+    and if stored is :damaged { Lock.set_aside returned _ }
+}
 
-  if change is none and @is_intact(read_playable(@egg)) { return }
-  if not (@lock is some(held) and held.is_held()) {
-    @lock = none
-    @lock = folder.lock(@egg.number)
-  }
+pub fn Visit.save(edit self, change: Change, now: Moment) {
+  claim before Lock.write_or_remove(_, next) { (old self).may_write(next) }
 
-  lock = @lock else panic("it was just taken")
+  @hold_lock()
+  @catch_up()
+  @advance_date(now)
+  @write(@saved.after(change, @latest))
+}
+
+// Writes the save again if the file no longer has all of it.
+pub fn Visit.repair(edit self, now: Moment) {
+  claim before Lock.write_or_remove(_, next) { (old self).may_write(next) }
+
+  // This look takes no lock, since that could fail, or make the folder again, with nothing to save.
+  // The file can still change until the lock is held, so `catch_up` reads it a second time.
+  if @is_intact(read_playable(@egg)) { return }
+  @hold_lock()
+  @catch_up()
+  @advance_date(now)
+  @write(@saved)
+}
+
+// Takes the lock if this game never had it, or has lost it.
+fn Visit.hold_lock(edit self) {
+  if @lock is some(held) and held.is_held() { return }
+  @lock = none
+  @lock = folder.lock(@egg.number)
+}
+
+fn Visit.held_lock(self) -> read Lock { @lock else panic("hold_lock comes first") }
+
+// Takes in what has happened to the file since this game last saw it, or fails if that's another
+// dig.
+fn Visit.catch_up(edit self) {
   match read_playable(@egg) {
     :nothing => {}
-    :damaged => lock.set_aside()
-    :found(save) => if save == @attempted {
-      @saved = save
-    } else {
-      @saved = caught_up(@saved, save) else fail Conflict {}
-    }
+    :damaged => @held_lock().set_aside()
+    :found(save) if save == @attempted => @saved = save
+    :found(save) => @saved = caught_up(@saved, save) else fail Conflict {}
   }
+}
 
-  @latest = max(now, @latest + 1us)
-  next = if change is some(made) { @saved.after(made, @latest) } else { @saved }
+fn Visit.advance_date(edit self, now: Moment) { @latest = max(now, @latest + 1us) }
+
+fn Visit.write(edit self, take next: Save) {
   @attempted = next
-  lock.write_or_remove(next)
+  @held_lock().write_or_remove(next)
   (@saved, @attempted) = (next, none)
 }
 

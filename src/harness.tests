@@ -5,7 +5,7 @@ import ./app { App }
 import ./drawings { cell, egg_of }
 import ./egg { Egg, EggNumber }
 import ./game { Game }
-import ./keeper { Saves }
+import ./keeper { Saves, Trouble }
 import ./player { tag }
 import ./save { Change }
 import ./shelf { Row }
@@ -30,8 +30,9 @@ pub FakeSaves is Saves {
     if @is_stopping { :canceled } else { :tried }
   }
 
-  fn is_failing(self) -> Bool { @is_broken }
-  fn is_behind(self) -> Bool { @is_broken }
+  fn trouble(self) -> Trouble? {
+    if @is_broken { :unsaved_now } else { none }
+  }
 }
 
 pub fn app_in_egg(egg: EggNumber) -> App { App { game: Game.new(Egg.new(egg)) } }

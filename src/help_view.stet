@@ -20,7 +20,7 @@ const keys = [
 ]
 
 // The help covers the panel, so it gives the warning in the panel's place.
-pub fn show(is_behind: Bool) {
+pub fn show(is_unsaved: Bool) {
   for paragraph in story { ui.text(paragraph) }
   ui.column(() => {
     for (key, action) in keys {
@@ -31,7 +31,7 @@ pub fn show(is_behind: Bool) {
     }
 
     ui.row(gap: 1, () => {
-      if is_behind {
+      if is_unsaved {
         ui.label("Not saved.", style: warning)
       } else {
         ui.label("Digs are saved as you play.", style: muted)

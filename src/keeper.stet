@@ -8,6 +8,14 @@ import ./save { Change }
 import ./shelf { Row }
 import ./visit { Start, Visit }
 
+// Why the player should be told "Not saved".
+pub type Trouble =
+  // The last write failed, or something has waited too long to be written.
+  | unsaved_now
+  // As this egg was entered, it couldn't be locked or read, or the last one was left with trouble.
+  // No change has been saved since.
+  | on_entering
+
 // All that the interface knows of the folder. Any other answer than these means that the game is
 // being stopped.
 pub port Saves {
@@ -29,11 +37,7 @@ pub port Saves {
   // Waits at most this long for the flush to work or fail.
   wait_for_flush(patience: Duration) within forever -> tried | under_way
 
-  // Whether the player should be told "Not saved".
-  is_failing() readonly -> Bool
-
-  // Whether that's about something that's unsaved now, and not about how the egg was entered.
-  is_behind() readonly -> Bool
+  trouble() readonly -> Trouble?
 }
 
 pub fn read_shelf() -> List<Row> {
@@ -46,12 +50,12 @@ const save_delay = 200ms
 
 // The player is told of a change that's still unsaved at the first check after this long. That's
 // within a second, even if a key that leaves the egg holds the screen up for a moment.
-const overdue_after = 800ms
+const late_after = 800ms
 const check_interval = 50ms
 
 const recorded = tasks.Notify.new()
 
-// Wakes when a save has been tried, or `Saves.is_failing` changes.
+// Wakes when a save has been tried, or `Saves.trouble` changes.
 pub const status_changed = tasks.Notify.new()
 
 // A repair only writes if the file no longer has what was saved.
@@ -73,10 +77,10 @@ type Backlog {
   waiting: Entry? = none,
   writing: Entry? = none,
   is_flushing: Bool = false,
-  has_failed: Bool = false,
-  is_overdue: Bool = false,
-  // There was trouble as this egg was entered, and no change has been saved since.
-  is_in_doubt: Bool = false,
+  last_write_failed: Bool = false,
+  oldest_is_late: Bool = false,
+  // This lasts until a change has been saved.
+  had_trouble_entering: Bool = false,
 }
 
 locked port Unsaved = Backlog {
@@ -84,8 +88,7 @@ locked port Unsaved = Backlog {
   flush,
   is_empty,
   is_flushing,
-  is_failing,
-  is_behind,
+  trouble,
   begin_write,
   end_write,
   check_age,
@@ -108,15 +111,16 @@ fn Backlog.is_flushing(self) -> Bool { @is_flushing }
 
 fn Backlog.is_empty(self) -> Bool { @waiting is none and @writing is none }
 
-fn Backlog.is_failing(self) -> Bool { @is_behind() or @is_in_doubt }
-
-fn Backlog.is_behind(self) -> Bool { @has_failed or @is_overdue }
+fn Backlog.trouble(self) -> Trouble? {
+  if @last_write_failed or @oldest_is_late { return :unsaved_now }
+  if @had_trouble_entering { :on_entering } else { none }
+}
 
 fn Backlog.check_age(edit self, now: MonotonicTime) {
-  is_overdue =
-    (@writing?.since else @waiting?.since) is some(since) and now - since >= overdue_after
-  if is_overdue != @is_overdue { status_changed.wake_all() }
-  @is_overdue = is_overdue
+  oldest_is_late =
+    (@writing?.since else @waiting?.since) is some(since) and now - since >= late_after
+  if oldest_is_late != @oldest_is_late { status_changed.wake_all() }
+  @oldest_is_late = oldest_is_late
 }
 
 fn Backlog.begin_write(edit self) -> Entry? {
@@ -127,19 +131,19 @@ fn Backlog.begin_write(edit self) -> Entry? {
 // A change that failed stays, to be tried again.
 fn Backlog.end_write(edit self, has_worked: Bool, now: MonotonicTime) {
   if has_worked {
-    if @writing?.job is some(:save(_)) { @is_in_doubt = false }
+    if @writing?.job is some(:save(_)) { @had_trouble_entering = false }
     @writing = none
   }
 
   if @waiting is none { @is_flushing = false }
-  @has_failed = not has_worked
+  @last_write_failed = not has_worked
   @check_age(now)
   status_changed.wake_all()
 }
 
 // What couldn't be saved of the last egg is dropped, but the player still has to be told.
 fn Backlog.start_over(edit self, began_well: Bool) {
-  self = Backlog { is_in_doubt: @is_failing() or not began_well }
+  self = Backlog { had_trouble_entering: @trouble() is not none or not began_well }
   status_changed.wake_all()
 }
 
@@ -228,8 +232,7 @@ pub Keeper is Saves {
     if is_tried { :tried } else { :under_way }
   }
 
-  fn is_failing(self) -> Bool { Unsaved.is_failing() }
-  fn is_behind(self) -> Bool { Unsaved.is_behind() }
+  fn trouble(self) -> Trouble? { Unsaved.trouble() }
 }
 
 // This outlasts a signal, so that the last changes can be saved. It ends when `Requests` is closed.

@@ -58,7 +58,7 @@ fn play(egg: EggNumber?) -> ui.Ending {
   // The view saves before it quits, but it isn't asked about a signal or the end of the input.
   if ending is :interrupted { Saves.flush() }
   patience = if tasks.is_canceled() { time_to_warn } else { forever }
-  if as_cleanup(() => Saves.wait_for_flush(patience)) is not :tried or Saves.is_failing() {
+  if as_cleanup(() => Saves.wait_for_flush(patience)) is not :tried or Saves.trouble() is not none {
     Log.line("Not saved")
   }
 

@@ -87,14 +87,14 @@ fn handle_quit(edit app: App) {
 
 fn warnings(app: App) -> List<Text> {
   var lines = List<Text>()
-  if Saves.is_failing() { lines.push("Not saved") }
+  if Saves.trouble() is not none { lines.push("Not saved") }
   if app.notice is some(notice) { lines.push(notice) }
   lines
 }
 
 fn help(edit app: App) {
   ui.dialog("help", "One Slice of Stone", width: :fixed(78), gap: 1, () => {
-    help_view.show(Saves.is_behind())
+    help_view.show(Saves.trouble() == :unsaved_now)
     if closing_keys.any(key => ui.is_pressed(key)) { app.screen = :exploring }
     handle_quit(edit app)
     handle_stopping(edit app)

@@ -59,7 +59,7 @@ fn go_on_if_tried(edit app: App, patience: Duration) {
   :waiting(goal) = replace(edit app.phase, :playing) else panic("nothing is waiting")
   match goal {
     :compare(verdict) => app.screen = :revealing(verdict)
-    :quit_or_ask if Saves.is_failing() and not app.game.tags.is_empty() =>
+    :quit_or_ask if Saves.trouble() is not none and not app.game.tags.is_empty() =>
       app.screen = :confirming_quit
     :quit_or_ask | :quit => ui.quit()
     :interrupt => {

@@ -176,7 +176,9 @@ passes has all of these, and that the generator hands out no other.
 | fossil | The check that every bone can be reached |
 | game, tags, echo, way, verdict | The rules of play, the way back, and the score |
 | save, folder, shelf | What's kept of an egg, its files and lock, and the list of them |
-| visit, keeper | Loading and saving one egg, and doing that on a thread of its own |
+| visit | Loading and saving one egg |
+| saves, keeper | The port through which the interface saves, and its provider |
+| backlog, writer | What isn't saved yet, and the thread that saves it |
 | main, place, app, swing | Starting the program, the state of the interface, and the animation |
 | view, shelf_view, play_keys, question | The screens, and what each key does on them |
 | waiting | Holding up an opening or a way of leaving until the save has been tried |

@@ -2,7 +2,7 @@
 import ./egg { EggNumber }
 import ./folder { InUse }
 import ./game { Game, Heading }
-import ./keeper { Saves, read_shelf }
+import ./saves { Saves, read_shelf }
 import ./section { Direction }
 import ./shelf
 import ./swing { Pose, Swing, at_rest }

@@ -2,11 +2,11 @@
 import ./app { Turn }
 import ./drawings { cell, characters_of, dots_of }
 import ./harness { FakeSaves, app_in, app_in_egg, press }
-import ./keeper { Saves }
 import ./keys { escape }
 import ./model { Press }
 import ./palette
 import ./player { tag }
+import ./saves { Saves }
 
 with Saves = FakeSaves {}
 

@@ -3,9 +3,9 @@ import ./app { App }
 import ./drawings { cell }
 import ./game { Heading }
 import ./harness { FakeSaves, app_in, app_in_egg, press }
-import ./keeper { Saves }
 import ./model { Model }
 import ./player { go_to, long_dig, tag }
+import ./saves { Saves }
 import ./swing
 
 with Saves = FakeSaves {}

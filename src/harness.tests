@@ -5,9 +5,9 @@ import ./app { App }
 import ./drawings { cell, egg_of }
 import ./egg { Egg, EggNumber }
 import ./game { Game }
-import ./keeper { Saves, Trouble }
 import ./player { tag }
 import ./save { Change }
+import ./saves { Saves, Trouble }
 import ./shelf { Row }
 import ./view
 import ./visit { Start }

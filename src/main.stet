@@ -8,11 +8,14 @@ import tasks
 import terminal
 import extra/term_ui as ui
 import server/mailbox
+import ./backlog
 import ./egg { EggNumber }
 import ./folder { InUse }
-import ./keeper { Keeper, Saves }
+import ./keeper { Keeper }
 import ./place { Place }
+import ./saves { Saves }
 import ./visit
+import ./writer
 
 // These have claims about what they may write over.
 claim never uses folder.Lock.write_or_remove except [
@@ -35,7 +38,7 @@ const time_to_warn = 4500ms
 
 // Takes over the terminal, plays until the game ends, and then puts the terminal back.
 fn run_on_screen(egg: EggNumber?) -> ui.Ending {
-  (ending, received) = terminal.full_screen(time_to_stop, screen => keeper.run_beside(() => {
+  (ending, received) = terminal.full_screen(time_to_stop, screen => writer.run_beside(() => {
     with ScreenIo = screen.io() {
       play(egg) catch NoAnswer(_) { :interrupted }
     }
@@ -50,7 +53,7 @@ fn play(egg: EggNumber?) -> ui.Ending {
   var place = Place.first(egg)
   ending = ui.run_with_hand_over(
     edit place,
-    ui.Options { uses_mouse: false, uses_alt: false, redraw_on: keeper.status_changed },
+    ui.Options { uses_mouse: false, uses_alt: false, redraw_on: backlog.status_changed },
     (edit draft, edit provider) => with ui.View = edit provider { draft.show() },
     on_hand_over: (edit _) => { _ = ScreenIo.suspend() },
   )
@@ -78,7 +81,7 @@ fn main() -> u8 {
   options = cli.read<Options>("one-slice") catch e { return cli.report(e) }
   ending = {
     if options.egg is some(egg) { check_free(egg) }
-    with keeper.Requests = mailbox.new(), Saves = Keeper {} { run_on_screen(options.egg) }
+    with writer.Requests = mailbox.new(), Saves = Keeper {} { run_on_screen(options.egg) }
   } catch e {
     if e is InUse(in_use) { return io.report(1, "{in_use}") }
     return io.report(1, "one-slice: can't use the terminal: {e}")

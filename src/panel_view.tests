@@ -2,8 +2,8 @@ import extra/tui { Color, Frame }
 import ./app { App }
 import ./drawings { cell }
 import ./harness { FakeSaves, app_in, app_in_egg, opened, press, three_bones_traced }
-import ./keeper { Saves }
 import ./player { exposed_cells, go_to, tag }
+import ./saves { Saves }
 
 with Saves = FakeSaves {}
 

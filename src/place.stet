@@ -1,7 +1,7 @@
 // Whether the player is at the shelf or in an egg.
 import ./app { App }
 import ./egg { EggNumber }
-import ./keeper { read_shelf }
+import ./saves { read_shelf }
 import ./shelf_view { Shelf }
 import ./view
 

@@ -3,7 +3,7 @@ import extra/term_ui as ui
 import extra/tui { Key }
 import ./app { App }
 import ./game { Game, Heading }
-import ./keeper { Saves }
+import ./saves { Saves }
 import ./section { Direction }
 
 table keys_for(heading: Heading) -> [Key; 2] {

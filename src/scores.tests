@@ -1,8 +1,8 @@
 // The score that the comparison gives for some tags.
 import ./drawings { cell }
 import ./harness { FakeSaves, app_in, app_in_egg, opened, press, three_bones_traced }
-import ./keeper { Saves }
 import ./player { exposed_cells, perfect_keys, tag }
+import ./saves { Saves }
 
 with Saves = FakeSaves {}
 

@@ -2,9 +2,9 @@
 import extra/term_ui as ui
 import ./app { App }
 import ./folder { InUse }
-import ./keeper { Saves, read_shelf }
 import ./palette { accent, muted }
 import ./question { ask }
+import ./saves { Saves, read_shelf }
 import ./shelf { Row }
 
 pub data Shelf {

@@ -4,11 +4,11 @@ import extra/tui { Key }
 import ./app { App, Turn }
 import ./game { Heading }
 import ./help_view
-import ./keeper { Saves }
 import ./palette { muted }
 import ./panel_view
 import ./play_keys { is_steered }
 import ./question { ask }
+import ./saves { Saves }
 import ./slice_view
 import ./verdict { Verdict }
 import ./verdict_view

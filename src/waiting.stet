@@ -2,8 +2,8 @@
 // meanwhile, so that "Not saved" can come up.
 import extra/term_ui as ui
 import ./app { App, Goal }
-import ./keeper { Saves }
 import ./palette { accent }
+import ./saves { Saves }
 import ./verdict { judge }
 
 // A quick disk saves in this time, and then no key that was typed ahead is lost to a wait.

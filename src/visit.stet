@@ -119,7 +119,7 @@ fn Visit.catch_up(edit self) {
     :nothing => {}
     :damaged => @held_lock().set_aside()
     :found(save) if save == @attempted => @saved = save
-    :found(save) => @saved = caught_up(@saved, save) else fail Conflict {}
+    :found(save) => @saved = reconciled(@saved, save) else fail Conflict {}
   }
 }
 
@@ -135,13 +135,13 @@ fn Visit.is_intact(self, stored: Stored) -> Bool {
   @attempted is none and match stored {
     :nothing => @saved.is_empty()
     :damaged => false
-    :found(save) => caught_up(@saved, save) == save
+    :found(save) => reconciled(@saved, save) == save
   }
 }
 
 // What to build on when the file may have changed. Returns none if writing over it would lose a dig
 // or bring back one that was opened.
-fn caught_up(known: Save, found: Save) -> Save? {
+fn reconciled(known: Save, found: Save) -> Save? {
   claim (result is none) == (found.dig != known.dig)
   claim if result is some(save) and found.best is some(best) {
     save.best is some(kept) and kept >= best

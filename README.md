@@ -1,15 +1,36 @@
 # One Slice of Stone
-A terminal game. You guide a tiny probe through the hollows of a fossil egg, and see only one flat
-slice of it. Swing the slice around the probe to find ways onward, follow the white spots of bone
-from slice to slice, and tag those that you believe are one bone with the same letter. Your tags
-build a rough skeleton, which is shown beside the real one when you open the egg. Both pictures
-then have your letters on them, and yours has a × on each wrong match.
+One Slice of Stone is a terminal game about working out a solid shape from flat slices. You guide a
+tiny probe through the hollows of a fossil egg, and see only one slice of the egg at a time. The
+dinosaur's bones show up as scattered white spots. You follow them from slice to slice, and give the
+same letter to the spots that you believe are one bone. Your tags build a rough skeleton, which is
+scored against the real one when you open the egg.
+
+## Starting the game
+The game is best in a color terminal of at least 80 by 24, with a font that has braille patterns.
 
     stet build
-    tmp/main      # the shelf, or a random egg if that's empty
-    tmp/main 2    # egg 2, which is always the same
+    tmp/main      # shows your shelf of eggs, or starts a random egg if you have none
+    tmp/main 2    # starts egg 2, which is always the same
 
-It's best in a color terminal of at least 80 by 24, with a font that has braille patterns.
+## A first game
+These steps assume that you have no saves yet.
+
+1. Run `tmp/main 2`. The help comes up, and Space closes it. Your probe is the `@>` in the middle.
+2. Press w eight times, then d, then w, and then d ten times. The panel on the right says
+   `x 11  y -9  z 0` and `Space tags this bone`.
+3. Press Space. The bone in front of the probe gets the letter A.
+4. Press Enter and then y, to open the egg. The comparison begins with these lines:
+
+       Egg 2 held a Tyrannosaurus. Score: 1 of 100
+       Bones found: 1 of 21   Correct matches: 0   Wrong (×): 0
+
+5. Press q to quit, and run `tmp/main`. Your shelf now has `Egg 2  best 1`.
+
+To score more, tag both ends of a bone with one letter, and take a new letter for the next bone.
+
+## How to play
+The probe moves only through hollows, within the slice that you see. At a dead end, swing the slice
+around the probe to find a way onward.
 
 | Key | What it does |
 |-|-|
@@ -20,7 +41,7 @@ It's best in a color terminal of at least 80 by 24, with a font that has braille
 | n | Take a new letter, for another bone |
 | [, ] | Go back or forward through the letters |
 | g | Step back along your dots, toward the nearest tag with your letter, or the start if it has none |
-| Enter | Open the egg. Then the arrows turn both skeletons, and n starts the next egg |
+| Enter | Open the egg, after asking. Then the arrows turn both skeletons, and n starts the next egg |
 | ?, q | Help, quit |
 
 In the slice, `██` is bone, `▒▒` silt, `▓▓` shell, `░░` rock and `<>` crystal. Hollows are dark, with
@@ -30,14 +51,24 @@ there's none in reach, it counts the steps to the nearest bone that has no tag a
 To return to a tag, choose its letter and hold g. It takes the fewest steps over your dots, and ends
 facing the tag. Where the way leaves the slice, one g swings the slice and the next steps on.
 
-## Saves and the shelf
-Each egg keeps its own dig: the probe's place and facing, the slice's direction, your dots, your tags
-and your letter. It's saved within a second of each change and when the game ends, and starting that
-egg again carries on with it. Opening the egg ends the dig, and records the score if it's the best.
+When you open the egg, the *comparison* shows your skeleton beside the real one. Both pictures have
+your letters on them, and yours has a × on each wrong match.
 
-No key of play waits for the disk, and "Not saved" shows within a second of any change that's still
-unsaved. q and Ctrl-C wait until the save has worked or failed. So does the real skeleton, while the
-screen says "Opening the egg". Until the comparison shows, keys do nothing, except Ctrl-C.
+## The score
+An egg has 20 to 22 bones, counting both pieces of the three that have cracked. Each earns 25% for
+one tag, rising to 100% when two tags with the same letter span three quarters of its length. A
+letter that's on several bones has its credit divided by their number. The score is the bones'
+average, rounded down, less one point for each wrong match, and never below 0. A match is a line
+between two tags with the same letter, and it's wrong if they're on different bones.
+
+Spans and lengths are straight lines, and a bone's *ends* are its two cells that are farthest apart.
+So on a hooked bone such as a shin, they're a tip and the bend, and tags on its two tips earn less.
+
+## Digs and the shelf
+Each egg keeps its own *dig*, which is the probe's place and facing, the slice's direction, your dots,
+your tags and your letter. It's saved within a second of each change and when the game ends, and
+starting that egg again carries on with it. Opening the egg ends the dig, and records the score if
+it's your best for that egg.
 
 With no egg number, the shelf lists each egg that has a dig or a best score, as in
 `Egg 2  4 tags  best 14`. The one whose dig you last changed or opened comes first.
@@ -50,8 +81,13 @@ With no egg number, the shelf lists each egg that has a dig or a best score, as 
 | n | Start a random egg that isn't on the shelf |
 | q | Quit |
 
+## More about saving
 Saves go in the folder that `ONE_SLICE_DIR` names, or else in `.one-slice` in your home folder. Egg
 2's is `egg-2.save`. The empty `egg-2.lock` beside it does no harm once its game has ended.
+
+No key of play waits for the disk, and "Not saved" shows within a second of any change that's still
+unsaved. q and Ctrl-C wait until the save has worked or failed. So does the real skeleton, while the
+screen says "Opening the egg". Until the comparison shows, keys do nothing, except Ctrl-C.
 
 | If the game says | It means |
 |-|-|
@@ -60,6 +96,14 @@ Saves go in the folder that `ONE_SLICE_DIR` names, or else in `.one-slice` in yo
 | Not saved | Saving has failed or is a second behind, or a copied save has won (see below). You can play on, the last good save stays whole, and it keeps trying while you're in that egg. Meanwhile q asks if you have tags |
 | Save was damaged | It was garbled, cut short or held a dig that couldn't happen. The egg has started afresh, and the file is kept as `egg-2.damaged-1`, or the next free number |
 
+Saving has these limits.
+- A damaged save may leave the shelf without a word, until you start its egg by number.
+- Leaving the comparison drops a save that's still failing, and doesn't ask first. "Not saved" then
+  stays up in the next egg, until a change there is saved.
+- A save that's a symbolic link, or is in a folder that can't lock files, is never written. The game
+  says "Not saved".
+
+### Restoring or removing a save
 If a save or its folder is removed while the egg is being played, the dig and the best score are
 written again by the time you leave the egg, or else the game says "Not saved".
 
@@ -79,23 +123,6 @@ This has limits, so it's safest to restore or remove a save while no game is in 
 - A copy that's only half written when the game looks is taken for a damaged one.
 - A copy that wins, or that lands between games, replaces all that the egg had. So an old backup can
   bring back a dig that you've opened, or a lower best score.
-
-Saving has three other limits.
-- A damaged save may leave the shelf without a word, until you start its egg by number.
-- Leaving the comparison drops a save that's still failing, and doesn't ask first. "Not saved" then
-  stays up in the next egg, until a change there is saved.
-- A save that's a symbolic link, or is in a folder that can't lock files, is never written. The game
-  says "Not saved".
-
-## The score
-An egg has 20 to 22 bones, counting both pieces of the three that have cracked. Each earns 25% for
-one tag, rising to 100% when two tags with the same letter span three quarters of its length. A
-letter that's on several bones has its credit divided by their number. The score is the bones'
-average, rounded down, less one point for each wrong match, and never below 0. A match is a line
-between two tags with the same letter, and it's wrong if they're on different bones.
-
-Spans and lengths are straight lines, and a bone's *ends* are its two cells that are farthest apart.
-So on a hooked bone such as a shin, they're a tip and the bend, and tags on its two tips earn less.
 
 ## What's proved
 The rules below are proved. Which key does what, and what the panel and the comparison show, are only
@@ -151,22 +178,24 @@ passes has all of these, and that the generator hands out no other.
 - There are at least two bones, and no more than there are letters.
 
 ## What's only tested
-- That the generator finds an egg that passes, with 20 to 22 bones that don't touch even at a corner,
-  and no hollow out of reach. That's tried on a dozen fixed numbers, and on generated ones.
-- The keys, against a plain model of the game and of the slice on the screen. One test plays six eggs
-  to a score of 100 through the keys alone. The proofs cover each step of such a game, but not the
-  whole run of keys.
-- Scores below 100, against a plain count, and that the order of tagging changes no link.
-- The sketch and both skeletons in the comparison, dot by dot, and that their colors don't depend on
-  the terminal's theme.
-- That each letter in the comparison keeps to its own tag or bone as they turn, and hides no ×.
-- The echo's steps, against a plain search.
-- The panel, the dialogs and putting the terminal back.
-- The shelf, eggs in use, and saving within a second and at each way of ending. Whole games run side
-  by side on a simulated machine, with kills, power cuts and a full, failing or slow disk.
-- That on a slow or stuck disk no key of play waits, the warning shows in time, and no early key
-  skips the comparison. A script slows the built game's writes, renames and syncs, if strace works.
-- Saves that are copied in, garbled or removed during a game, against a plain model.
+- The generator is tried on a dozen fixed numbers, and on generated ones. It has to find an egg that
+  passes, with 20 to 22 bones that don't touch even at a corner, and no hollow out of reach.
+- The keys are compared with a plain model of the game and of the slice on the screen. One test plays
+  six eggs to a score of 100 through the keys alone. The proofs cover each step of such a game, but
+  not the whole run of keys.
+- Scores below 100 are compared with a plain count, and the echo's steps with a plain search. A test
+  checks that the order of tagging changes no link.
+- The sketch and both skeletons in the comparison are checked dot by dot, and their colors mustn't
+  depend on the terminal's theme. Each letter in the comparison has to keep to its own tag or bone as
+  they turn, and hide no ×.
+- Tests read back the panel and the dialogs, and check that the terminal is put back.
+- Whole games run side by side on a simulated machine, with kills, power cuts and a full, failing or
+  slow disk. They test the shelf, eggs in use, and saving within a second and at each way of ending.
+- On a slow or stuck disk, tests check that no key of play waits, the warning shows in time, and no
+  early key skips the comparison. A script slows the built game's writes, renames and syncs, if strace
+  works.
+- What happens to a save that's copied in, garbled or removed during a game is compared with a plain
+  model.
 
 ## The code
 | In src/ | What it has |
@@ -184,4 +213,13 @@ passes has all of these, and that the generator hands out no other.
 | waiting | Holding up an opening or a way of leaving until the save has been tried |
 | slice_view, panel_view, sketch_view, verdict_view, help_view, plot, palette | Drawing |
 | proofs/ | Lemmas for regions, tags and the way back |
-| scenes/ | Tests of whole games on a simulated machine, by subject, with their helpers in stage.tests |
+
+Most modules have their tests beside them, in a .tests file of the same name. These are the others.
+
+| Tests | What they have |
+|-|-|
+| going_back, scores, comparison | Tests of g, the score and the comparison, through the screen |
+| harness, keys, drawings | Helpers: screens with no terminal, the bytes for keys, and small eggs drawn as text |
+| model, player | A plain model of exploring, and a player who knows where every bone is |
+| scenes/ | Whole games on a simulated machine, by subject, with their helpers in stage.tests |
+| test/, beside src/ | Scripts that play the built program on a real terminal |

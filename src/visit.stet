@@ -1,7 +1,7 @@
 // One game's stay in one egg, which it has to itself and keeps saved.
 import ./egg { Egg, EggNumber }
 import ./folder { InUse, Lock, Stored }
-import ./game { Dig, Game }
+import ./game { Game }
 import ./save { Change, Save }
 import ./shelf { Row }
 
